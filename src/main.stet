@@ -1,0 +1,1 @@
+fn main() { Console.print("LAND ON YOUR FEET") }
