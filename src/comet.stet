@@ -1,0 +1,93 @@
+// A comet built of cubes, and how to get from one square of its surface to the next.
+import ./space { Axis, Point }
+
+pub data Comet { cubes: Set<Point> }
+
+// One side of a cube. `up` points away from the cube.
+pub data Face { cube: Point, up: Axis }
+
+pub fn Comet.block(width: Int, depth: Int, height: Int) -> Comet {
+  var cubes = Set<Point>()
+  for x in 0..width {
+    for y in 0..depth {
+      for z in 0..height { cubes.add(Point { x, y, z }) }
+    }
+  }
+
+  Comet { cubes }
+}
+
+pub fn Comet.is_exposed(self, face: Face) -> Bool {
+  @cubes.has(face.cube) and not @cubes.has(face.cube.moved(face.up))
+}
+
+pub fn Comet.exposed_faces(self) -> List<Face> {
+  var faces = List<Face>()
+  for cube in @cubes {
+    for up in Axis.all {
+      if @is_exposed(Face { cube, up }) { faces.push(Face { cube, up }) }
+    }
+  }
+
+  faces
+}
+
+pub type Direction = north | east | south | west
+
+// A face, and which way is north on it. A comet has no poles, so north is carried along the ground.
+pub type Spot { pub readonly face: Face, pub readonly north: Axis }
+  claim @north.is_square_to(@face.up)
+
+pub fn Spot.new(face: Face, north: Axis) -> Spot {
+  proved require north.is_square_to(face.up)
+
+  Spot { face, north }
+}
+
+pub fn Spot.heading(self, direction: Direction) -> Axis {
+  claim result.is_square_to(@face.up)
+
+  match direction {
+    :north => @north
+    :east => @north.cross(@face.up)
+    :south => @north.opposite()
+    :west => @face.up.cross(@north)
+  }
+}
+
+// What the ground does at the edge of a square. It falls away at a ledge, and rises at a wall.
+pub type Fold = flat | ledge | wall
+
+pub fn Comet.fold(self, spot: Spot, direction: Direction) -> Fold {
+  ahead = spot.face.cube.moved(spot.heading(direction))
+  if @cubes.has(ahead.moved(spot.face.up)) { return :wall }
+  if @cubes.has(ahead) { :flat } else { :ledge }
+}
+
+// The next square in that direction.
+pub fn Comet.step(self, spot: Spot, direction: Direction) -> Spot {
+  claim if @is_exposed(spot.face) { @is_exposed(result.face) }
+
+  cube = spot.face.cube
+  up = spot.face.up
+  heading = spot.heading(direction)
+  match @fold(spot, direction) {
+    :flat => Spot(Face { cube: cube.moved(heading), up }, spot.north)
+    :ledge => Spot(Face { cube, up: heading }, spot.north.turned(up, heading))
+    :wall => Spot(
+      Face { cube: cube.moved(heading).moved(up), up: heading.opposite() },
+      spot.north.turned(heading, up),
+    )
+  }
+}
+
+spec fn are_opposite(a: Direction, b: Direction) -> Bool {
+  (a, b) is (:north, :south) | (:south, :north) | (:east, :west) | (:west, :east)
+}
+
+// The surface has no jumps or one-way edges.
+pub proof fn a_step_can_be_retraced(comet: Comet, spot: Spot, out: Direction, back: Direction) {
+  require comet.is_exposed(spot.face), are_opposite(out, back)
+
+  claim comet.step(comet.step(spot, out), back) == spot
+}

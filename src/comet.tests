@@ -1,0 +1,42 @@
+fn face(x: Int, y: Int, z: Int, up: Axis) -> Face { Face { cube: Point { x, y, z }, up } }
+
+// Two cubes in a row along y, with a third on top of the second.
+fn stair() -> Comet {
+  var comet = Comet.block(1, 2, 1)
+  comet.cubes.add(Point { x: 0, y: 1, z: 1 })
+  comet
+}
+
+expect Comet.block(2, 3, 4).exposed_faces().size == 52
+expect stair().exposed_faces().size == 14
+
+test "going north follows the ground all the way around a stair" {
+  start = Spot(face(0, 0, 0, :plus_z), :plus_y)
+  way: List<(Fold, Face)> = [
+    (:wall, face(0, 1, 1, :minus_y)),
+    (:ledge, face(0, 1, 1, :plus_z)),
+    (:ledge, face(0, 1, 1, :plus_y)),
+    (:flat, face(0, 1, 0, :plus_y)),
+    (:ledge, face(0, 1, 0, :minus_z)),
+    (:flat, face(0, 0, 0, :minus_z)),
+    (:ledge, face(0, 0, 0, :minus_y)),
+    (:ledge, face(0, 0, 0, :plus_z)),
+  ]
+  var spot = start
+  for (fold, next) in way {
+    expect stair().fold(spot, :north) == fold
+    spot = stair().step(spot, :north)
+    expect spot.face == next
+  }
+
+  expect spot == start
+}
+
+test "three steps around a corner come back with the compass turned" {
+  comet = Comet.block(1, 1, 1)
+  start = Spot(face(0, 0, 0, :plus_z), :plus_y)
+  expect comet.step(start, :east).face.up == :plus_x
+
+  end = comet.step(comet.step(comet.step(start, :north), :east), :south)
+  expect end == Spot(start.face, :plus_x)
+}
