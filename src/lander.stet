@@ -1,0 +1,62 @@
+// How the lander tumbles from square to square.
+import ./comet { Comet, Direction, Face, Spot }
+import ./orientation { Orientation, Side }
+import ./space { Axis }
+
+// How many squares a hop covers. Four would spin the lander back to where it began.
+pub type Bounce = Int where 1 <= it <= 3
+
+pub data Lander { spot: Spot, orientation: Orientation }
+
+pub fn Lander.side_down(self) -> Side { @orientation.side_facing(@spot.face.up.opposite()) }
+
+pub fn Lander.side_up(self) -> Side { @orientation.side_facing(@spot.face.up) }
+
+pub fn Lander.side_toward(self, direction: Direction) -> Side {
+  @orientation.side_facing(@spot.heading(direction))
+}
+
+// Flies one square. The lander always spins a quarter turn forward in space, so where the ground
+// folds beneath it, it comes down on a different side than it would have on the flat.
+fn Lander.tumble(self, comet: Comet, direction: Direction) -> Lander {
+  claim result.spot == comet.step(@spot, direction)
+  claim result.side_down() == match comet.fold(@spot, direction) {
+    :flat => @side_toward(direction)
+    :ledge => @side_down()
+    :wall => @side_up()
+  }
+
+  Lander {
+    spot: comet.step(@spot, direction),
+    orientation: @orientation.turned(@spot.face.up, @spot.heading(direction)),
+  }
+}
+
+pub fn Lander.hop(self, comet: Comet, direction: Direction, bounce: Bounce) -> Lander {
+  claim if comet.is_exposed(@spot.face) { comet.is_exposed(result.spot.face) }
+
+  var lander = self
+  for _ in 0..bounce { lander = lander.tumble(comet, direction) }
+  lander
+}
+
+// The orientations fall into two halves, and every quarter turn goes from one half to the other.
+spec fn half(orientation: Orientation) -> Int {
+  legs = orientation.legs
+  camera = orientation.camera
+  is_cyclic = legs.x * camera.y != 0 or legs.y * camera.z != 0 or legs.z * camera.x != 0
+  if is_cyclic { 0 } else { 1 }
+}
+
+// Compares the lander's half with the color of its cube on a three-dimensional checkerboard.
+spec fn parity(lander: Lander) -> Int {
+  cube = lander.spot.face.cube
+  (cube.x + cube.y + cube.z + half(lander.orientation)).floor_mod(2)
+}
+
+// So flat ground can bring the lander to a given square in only one half of its orientations, and
+// a trip around a corner, which crosses three folds, brings it there in the other half.
+pub proof fn only_folds_change_parity(lander: Lander, comet: Comet, direction: Direction) {
+  claim (parity(lander.tumble(comet, direction)) == parity(lander))
+    == (comet.fold(lander.spot, direction) == :flat)
+}
