@@ -1,0 +1,97 @@
+// The rules of one attempt at a comet: when the lander may hop, and how the attempt ends.
+import ./comet { Comet, Direction, Face }
+import ./lander { Bounce, Lander }
+import ./space { Axis }
+
+pub data Terrain { comet: Comet, sharp: Set<Face> }
+
+pub fn Terrain.breaks_camera(self, lander: Lander) -> Bool {
+  lander.side_down() == :camera and @sharp.has(lander.spot.face)
+}
+
+pub type Bounces = List<Bounce> where every i in 1..it.size { it[i] <= it[i - 1] }
+
+pub data Course { terrain: Terrain, start: Lander, site: Face, bounces: Bounces }
+  where terrain.comet.is_exposed(start.spot.face)
+
+pub type Status = tumbling | won | camera_broken | out_of_bounces
+
+// `landings` has the lander as it was after each hop.
+pub type Flight { pub readonly course: Course, pub readonly landings: List<Landing> }
+  claim @landings.size <= @course.bounces.size
+  claim every landing in @landings { @course.terrain.comet.is_exposed(landing.lander.spot.face) }
+
+pub data Landing { direction: Direction, lander: Lander }
+
+pub fn Flight.new(take course: Course) -> Flight { Flight { course, landings: [] } }
+
+pub fn Flight.lander(self) -> Lander {
+  claim @course.terrain.comet.is_exposed(result.spot.face)
+
+  @landings.last()?.lander else @course.start
+}
+
+pub fn Flight.bounces_left(self) -> [Bounce] { @course.bounces[@landings.size..] }
+
+// Whether a part that points this way is pressed against the cube that the lander is on.
+spec fn is_grounded(part: Axis, face: Face) -> Bool {
+  face.up.x + part.x == 0 and face.up.y + part.y == 0 and face.up.z + part.z == 0
+}
+
+pub fn Flight.status(self) -> Status {
+  spec face = @lander().spot.face
+  spec pose = @lander().orientation
+  claim (result == :won) == (face == @course.site and is_grounded(pose.legs, face))
+  claim (result == :camera_broken)
+    == (@course.terrain.sharp.has(face) and is_grounded(pose.camera, face))
+  claim if result == :tumbling { @landings.size < @course.bounces.size }
+  claim if result == :out_of_bounces { @landings.size == @course.bounces.size }
+
+  lander = @lander()
+  if lander.spot.face == @course.site and lander.side_down() == :legs { return :won }
+  if @course.terrain.breaks_camera(lander) { return :camera_broken }
+  if @bounces_left().is_empty() { :out_of_bounces } else { :tumbling }
+}
+
+// Where the next hop would land, or none if the flight is over.
+pub fn Flight.forecast(self, direction: Direction) -> Lander? {
+  claim (result is not none) == (@status() == :tumbling)
+
+  if @status() != :tumbling { return none }
+  @lander().hop(@course.terrain.comet, direction, @bounces_left()[0])
+}
+
+// Returns false, and changes nothing, if the flight is over.
+pub fn Flight.hop(edit self, direction: Direction) -> Bool {
+  claim result == ((old self).status() == :tumbling)
+  claim identical(@course, old @course)
+  claim @landings == match (old self).forecast(direction) {
+    some(lander) => old @landings + [Landing { direction, lander }]
+    none => old @landings
+  }
+
+  lander = @forecast(direction) else return false
+  @landings.push(Landing { direction, lander })
+  true
+}
+
+// Takes back the last hop. Returns false if there wasn't one.
+pub fn Flight.undo(edit self) -> Bool {
+  claim result == (old @landings.size > 0)
+  claim identical(@course, old @course)
+  claim @landings == (old @landings)[..max(old @landings.size - 1, 0)]
+
+  @landings.pop() is not none
+}
+
+// Flies the route by the same rules as a player would.
+pub fn Course.is_won_by(self, route: [Direction]) -> Bool {
+  claim if result { route.size <= @bounces.size }
+
+  var flight = Flight(self)
+  for direction in route {
+    if not flight.hop(direction) { return false }
+  }
+
+  flight.status() == :won
+}

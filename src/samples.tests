@@ -1,0 +1,19 @@
+// A course that's small enough to work out by hand, for several modules' tests.
+import ./comet { Comet, Face, Spot }
+import ./flight { Bounces, Course, Terrain }
+import ./lander { Lander }
+import ./orientation { Orientation }
+import ./space { Point }
+
+pub fn top(x: Int, y: Int) -> Face { Face { cube: Point { x, y, z: 0 }, up: :plus_z } }
+
+// A slab of 3 by 5 cubes. The lander starts on top(1, 0), with its legs down and its camera to the
+// north, so it has its camera down on top(1, 1) and its legs down again on top(1, 4).
+pub fn slab(site: Face, sharp: [Face], bounces: Bounces) -> Course {
+  Course {
+    terrain: Terrain { comet: Comet.block(3, 5, 1), sharp: Set.of(sharp) },
+    start: Lander { spot: Spot(top(1, 0), :plus_y), orientation: Orientation(:minus_z, :plus_y) },
+    site,
+    bounces,
+  }
+}
