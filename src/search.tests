@@ -1,0 +1,38 @@
+import ./flight { Flight }
+import ./samples { slab, top }
+
+// The slow way: plays every route, and returns the fewest hops that win.
+fn fewest_hops(flight: Flight) -> Int? {
+  if flight.status() == :won { return 0 }
+
+  var counts = List<Int>()
+  for direction in Direction.all {
+    var next = copy flight
+    if next.hop(direction) and fewest_hops(next) is some(count) { counts.push(count + 1) }
+  }
+
+  counts.min()
+}
+
+type Bounces = List<Bounce> where it.size <= 5
+
+test "the search agrees with playing every route" (site: u8, sharp: List<u8>, bounces: Bounces) {
+  faces = slab(top(0, 0), [], []).terrain.comet.exposed_faces().filter(face => face != top(1, 0))
+  course = slab(
+    faces[Int(site) % faces.size],
+    sharp.map(at => faces[Int(at) % faces.size]),
+    bounces.sorted().reversed(),
+  )
+  found = soft_landings(course.terrain, course.start, course.bounces)
+  route = found.get(course.site)
+  expect route?.size == fewest_hops(Flight(course))
+  if route is some(hops) { expect course.is_won_by(hops) }
+}
+
+test "the search won't go by way of a broken camera" {
+  smooth = slab(top(1, 4), [], [1, 1, 1, 1])
+  expect soft_landings(smooth.terrain, smooth.start, smooth.bounces).get(top(1, 4))?.size == 4
+
+  sharp = slab(top(1, 4), [top(1, 1)], [1, 1, 1, 1])
+  expect not soft_landings(sharp.terrain, sharp.start, sharp.bounces).has(top(1, 4))
+}
