@@ -1,0 +1,143 @@
+// Lays out what the player sees after each move.
+import ./canvas { Canvas }
+import ./comet { Direction, Face }
+import ./flight { Course, Flight }
+import ./globe
+import ./nearby
+import ./orientation { Side }
+
+const panel_column = 33
+
+pub fn draw(flight: Flight) -> List<Text> {
+  var canvas = Canvas()
+  canvas.write(0, 0, "MAP OF THE JOURNEY, from two sides that join along their outlines")
+  canvas.write_lines(2, 1, journey_map(flight))
+
+  top = canvas.lines().size + 1
+  canvas.write(
+    0,
+    top - 1,
+    "  @ you   * sunny site   ^ sharp   0 1 2 . your path   N E S W next hop",
+  )
+  canvas.write(0, top + 1, "NEARBY SURFACE, north up")
+  canvas.write_lines(1, top + 2, nearby_surface(flight))
+  canvas.write(2, top + 15, "| --- ledge   # ### wall")
+  canvas.write_lines(panel_column, top + 1, six_sides(flight) + [""] + next_hop(flight))
+  canvas.lines()
+}
+
+pub fn letter(direction: Direction) -> Text { direction.name.first_bytes(1).upper_ascii() }
+
+table Ground | map_mark: Str | nearby_mark: Str | phrase: Str {
+  smooth     | ""            | "."              | "smooth ground"
+  sharp      | "^"           | "^"              | "sharp ground"
+  sunny      | "*"           | "*"              | "the sunny site"
+}
+
+fn ground_at(course: Course, face: Face) -> Ground {
+  if face == course.site {
+    :sunny
+  } else if course.terrain.sharp.has(face) {
+    :sharp
+  } else {
+    :smooth
+  }
+}
+
+fn journey_map(flight: Flight) -> List<Text> {
+  path = path_marks(flight)
+  globe.draw(flight.course.terrain.comet, face => {
+    hops =
+      Direction.all.filter(way => flight.forecast(way)?.spot.face == face).map(way => letter(way))
+    step = path.get(face) else ""
+    marks = if step == "." and not hops.is_empty() { hops.join("") } else { step + hops.join("") }
+    ground = ground_at(flight.course, face)
+    if marks == "" and ground == :sunny { return "**" }
+    "{marks.first_bytes(2 - ground.map_mark.size)}{ground.map_mark}".pad_start(2)
+  })
+}
+
+// Numbers each landing, and dots the squares that were flown over.
+fn path_marks(flight: Flight) -> Map<Face, Text> {
+  course = flight.course
+  var spot = course.start.spot, marks = Map<Face, Text>()
+  marks[spot.face] = "0"
+  for at, landing in flight.landings {
+    for _ in 0..course.bounces[at] {
+      spot = course.terrain.comet.step(spot, landing.direction)
+      if not marks.has(spot.face) { marks[spot.face] = "." }
+    }
+
+    marks[spot.face] = "{at + 1}"
+  }
+
+  marks[spot.face] = "@"
+  marks
+}
+
+fn nearby_surface(flight: Flight) -> List<Text> {
+  bounce = if flight.status() == :tumbling { flight.bounces_left().first() } else { none }
+  nearby.draw(flight.course.terrain.comet, flight.lander().spot, (face, east, south) => {
+    ground = ground_at(flight.course, face)
+    if east == 0 and south == 0 { return " @{ground.map_mark}".pad_end(3) }
+
+    is_landing = east * south == 0 and bounce == (east + south).abs()
+    if is_landing { "[{ground.nearby_mark}]" } else { " {ground.nearby_mark} " }
+  })
+}
+
+// The legs and the camera decide the game, so they stand out.
+fn side_name(side: Side) -> Text {
+  if side is :legs | :camera { side.name.upper_ascii() } else { side.name }
+}
+
+fn centered(side: Side) -> Text {
+  name = side_name(side)
+  name.pad_start((9 + name.size) / 2).pad_end(9)
+}
+
+fn six_sides(flight: Flight) -> List<Text> {
+  lander = flight.lander()
+  [north, east, south, west] = Direction.all.map(way => centered(lander.side_toward(way))) else {
+    panic("there are four directions")
+  }
+
+  [
+    "THE LANDER from above, north up",
+    "           {north}",
+    "          +---------+",
+    "{west} |{centered(lander.side_up())}| {east}",
+    "          +---------+",
+    "           {south}",
+    "  On the ground: {side_name(lander.side_down())}",
+  ]
+}
+
+fn next_hop(flight: Flight) -> List<Text> {
+  if flight.status() != :tumbling { return [] }
+
+  left = flight.bounces_left()
+  var lines: List<Text> = ["NEXT HOP: {left[0].with_noun("square", "squares")}"]
+  for direction in Direction.all {
+    lines.push("  {letter(direction)}  {forecast(copy flight, direction)}")
+  }
+
+  later = left[1..].map(bounce => "{bounce}").join(" ")
+  lines
+    + ["", if later == "" { "This is your last bounce." } else { "Bounces after that: {later}" }]
+}
+
+// Tries the hop on a copy of the flight, so that it can't differ from the real one.
+fn forecast(take flight: Flight, direction: Direction) -> Text {
+  if not flight.hop(direction) { panic("only a flight that's under way has a forecast") }
+
+  lander = flight.lander()
+  ground = ground_at(flight.course, lander.spot.face)
+  outcome = match flight.status() {
+    :won => " - home!"
+    :camera_broken => " - crash!"
+    :tumbling | :out_of_bounces => ""
+  }
+
+  "{side_name(lander.side_down())} down on {ground.phrase}{outcome}"
+}
