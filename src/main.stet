@@ -1,1 +1,35 @@
-fn main() { Console.print("LAND ON YOUR FEET") }
+// Plays Land on Your Feet, reading a command from each line of standard input.
+import cli
+import io
+import ./command
+import ./game { Game }
+import ./puzzle
+
+// Bounce a lander around a comet, and reach the sunny site with its legs down.
+data Options {
+  comet: puzzle.Number = 1,  // the comet to start on
+}
+
+Options is cli.Cli { comet as "--comet N" }
+
+fn main() -> u8 {
+  options = cli.read<Options>("land") catch e { return cli.report(e) }
+  play(Game(options.comet)) catch e { return io.report(1, "land: {e}") }
+  0
+}
+
+fn play(take current: Game) {
+  Console.print(game.welcome)
+  Console.print(current.view())
+
+  var input = io.stdin()
+  while input.read_line() is some(line) {
+    order = command.parse(line) else {
+      Console.print("That isn't a command. Type n, e, s or w to hop, or help for the rest.")
+      continue
+    }
+
+    Console.print(current.obey(order))
+    if order == :quit { return }
+  }
+}

@@ -1,0 +1,100 @@
+// Carries out the player's commands, and says what came of each.
+import ./comet { Direction }
+import ./command { Command }
+import ./flight { Flight }
+import ./puzzle { Number, Puzzle }
+import ./screen
+
+pub const welcome = """
+  LAND ON YOUR FEET
+  Your anchors have failed, and you're tumbling over a comet. Reach the sunny
+  site (*) with your LEGS down, and keep your CAMERA off the sharp ground (^).
+  """
+
+const help = """
+  Choose a direction for each hop. The bounces get shorter, and then run out.
+  You win as soon as a hop lands on the sunny site (*) with your LEGS down.
+  You lose if one lands on sharp ground (^) with your CAMERA down.
+
+  The lander tips forward at each square that it crosses:
+    onto flat ground    the side that was leading comes down
+    over a ledge | ---  the ground tips with it, so the same side stays down
+    onto a wall  # ###  the side that was on top comes down
+
+  North travels with you, so going around a corner turns your compass too.
+  The nearby surface is peeled off and laid flat, with gaps where it tears at
+  a corner. Brackets [ ] show where the next hop can land.
+  On the map, a hop runs across each face to its opposite edge. If it leaves
+  one picture, it enters the other at the mirror image of that place.
+
+    n e s w    hop that way, or make several hops, as in: n n e
+    undo (u)   take back a hop         restart (r)  take back all of them
+    next       go to the next comet    comet 7      go to any comet
+    look       draw everything again   quit (q)     stop playing
+  """
+
+pub type Game { puzzle: Puzzle, flight: Flight }
+  claim identical(@flight.course, @puzzle.course)
+
+pub fn Game.new(number: Number) -> Game {
+  puzzle = Puzzle(number)
+  Game { flight: Flight(puzzle.course), puzzle }
+}
+
+// Returns what to print.
+pub fn Game.obey(edit self, order: Command) -> Text {
+  match order {
+    :hops(directions) => return @hop(directions)
+    :undo => if not @flight.undo() { return "There's no hop to take back." }
+    :restart => @flight = Flight(@puzzle.course)
+    :next => self = Game(@puzzle.number.checked_add(1) else return "This is the last comet.")
+    :comet(number) => self = Game(number)
+    :look => {}
+    :help => return help
+    :quit => return "Goodbye."
+  }
+
+  @view()
+}
+
+fn Game.hop(edit self, directions: [Direction]) -> Text {
+  for made, direction in directions {
+    if @flight.hop(direction) { continue }
+    if made == 0 { return "This flight is over. Type undo, restart or next." }
+
+    left_over = (directions.size - made).with_noun("hop", "hops")
+    return "{@view()}\n(The flight ended with {left_over} of that line left over.)"
+  }
+
+  @view()
+}
+
+pub fn Game.view(self) -> Text {
+  title = "=== COMET {@puzzle.number}: it can be done in {@puzzle.route.size} hops "
+  var lines: List<Text> = ["", title.pad_end(76, '=')]
+  lines.append(screen.draw(@flight))
+  lines.push("")
+
+  flown = @flight.landings.map(landing => screen.letter(landing.direction))
+  if not flown.is_empty() { lines.push("Your hops: {flown.join(" ")}") }
+
+  lines.push(@prompt())
+  lines.join("\n")
+}
+
+fn Game.prompt(self) -> Text {
+  match @flight.status() {
+    :tumbling => "Which way? (n, e, s, w, undo, help or quit)"
+    :won => {
+      is_shortest = @flight.landings.size == @puzzle.route.size
+      praise = if is_shortest { "No route is shorter!" } else { "There's a shorter route, too." }
+      "TOUCHDOWN! You're on your feet in the sunshine.\n{praise} Type next for another comet."
+    }
+    :camera_broken => "CRUNCH! The camera broke on sharp ground.\nType undo or restart."
+    :out_of_bounces => {
+      is_in_sun = @flight.lander().spot.face == @flight.course.site
+      place = if is_in_sun { "in the sun, but not on your legs" } else { "in the shade" }
+      "OUT OF BOUNCES. You've come to rest {place}.\nType undo or restart."
+    }
+  }
+}

@@ -1,0 +1,64 @@
+// These tests run the real main on a simulated machine.
+import server/scenarios { CommandResult, run_command }
+
+fn with_game(scene: fn()) { scenarios.run(main, autostart: false, scene) }
+
+// Everything that a game prints, when it ends well.
+fn played(arguments: Str, input: Str) -> Text {
+  run = run_command(arguments, input: input)
+  expect run.exit_code == 0 and run.stderr == ""
+  run.stdout
+}
+
+test "the first comet can be won, and leads to the second" with scenarios {
+  with_game(() => {
+    printed = played("", "e\nw\nnext\n")
+    expect printed.starts_with("LAND ON YOUR FEET\n")
+    expect printed.contains(
+      "Your hops: E W\nTOUCHDOWN! You're on your feet in the sunshine.\nNo route is"
+    )
+    expect printed.contains("=== COMET 2: it can be done in 3 hops")
+  })
+}
+
+test "each way to lose is explained" with scenarios {
+  with_game(() => {
+    expect played("", "w\nn\n").ends_with("""
+      CRUNCH! The camera broke on sharp ground.
+      Type undo or restart.
+      This flight is over. Type undo, restart or next.
+
+      """)
+    expect played("", "s n n n").ends_with("""
+      OUT OF BOUNCES. You've come to rest in the shade.
+      Type undo or restart.
+      (The flight ended with 1 hop of that line left over.)
+
+      """)
+  })
+}
+
+test "undo, restart and a mistyped line all leave the first screen" with scenarios {
+  with_game(() => {
+    first_screen = Game(1).view() + "\n"
+    for input in ["w\nundo\n", "s n\nrestart\n", "n oops\nlook\n", "comet 3\ncomet 1\n"] {
+      expect played("", input).ends_with(first_screen)
+    }
+
+    expect played("", "undo\n").ends_with("There's no hop to take back.\n")
+  })
+}
+
+test "quit ignores the lines after it" with scenarios {
+  with_game(() => {
+    expect played("", "help\nquit\nn\n").ends_with("stop playing\nGoodbye.\n")
+  })
+}
+
+test "any comet can be chosen, from the first to the last" with scenarios {
+  with_game(() => {
+    expect played("--comet 7", "").contains("=== COMET 7:")
+    expect played("--comet {Int.max_value()}", "next\n").ends_with("This is the last comet.\n")
+    expect run_command("--comet 0").exit_code == 2
+  })
+}
