@@ -6,6 +6,7 @@ pub type Command =
   | hops(List<Direction>)
   | undo
   | restart
+  | hint
   | next
   | comet(Number)
   | look
@@ -20,6 +21,7 @@ pub fn parse(line: [u8]) -> Command? {
     [] | ["look"] => :look
     ["u"] | ["undo"] => :undo
     ["r"] | ["restart"] => :restart
+    ["h"] | ["hint"] => :hint
     ["next"] => :next
     ["comet", digits] => :comet(try Number.of(try digits.to_int()))
     ["?"] | ["help"] => :help

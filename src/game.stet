@@ -2,6 +2,7 @@
 import ./comet { Direction }
 import ./command { Command }
 import ./flight { Flight }
+import ./hint
 import ./puzzle { Number, Puzzle }
 import ./screen
 
@@ -30,7 +31,8 @@ const help = """
     n e s w    hop that way, or make several hops, as in: n n e
     undo (u)   take back a hop         restart (r)  take back all of them
     next       go to the next comet    comet 7      go to any comet
-    look       draw everything again   quit (q)     stop playing
+    hint (h)   get a step closer       look         draw everything again
+    help (?)   read this again         quit (q)     stop playing
   """
 
 pub type Game { puzzle: Puzzle, flight: Flight }
@@ -47,6 +49,7 @@ pub fn Game.obey(edit self, order: Command) -> Text {
     :hops(directions) => return @hop(directions)
     :undo => if not @flight.undo() { return "There's no hop to take back." }
     :restart => @flight = Flight(@puzzle.course)
+    :hint => return advice(hint.for_flight(copy @flight))
     :next => self = Game(@puzzle.number.checked_add(1) else return "This is the last comet.")
     :comet(number) => self = Game(number)
     :look => {}
@@ -69,6 +72,16 @@ fn Game.hop(edit self, directions: [Direction]) -> Text {
   @view()
 }
 
+fn advice(tip: hint.Hint) -> Text {
+  if tip.route.is_empty() { return "You've landed already. Type next for another comet." }
+
+  plan = "hop {tip.route[0].name}. You can be home in {tip.route.size.with_noun("hop", "hops")}."
+  if tip.undos == 0 { return "Mission control says: {plan}" }
+
+  undos = tip.undos.with_noun("hop", "hops")
+  "Mission control sees no way home from here.\nUndo {undos}, and then {plan}"
+}
+
 pub fn Game.view(self) -> Text {
   title = "=== COMET {@puzzle.number}: it can be done in {@puzzle.route.size} hops "
   var lines: List<Text> = ["", title.pad_end(76, '=')]
@@ -84,17 +97,17 @@ pub fn Game.view(self) -> Text {
 
 fn Game.prompt(self) -> Text {
   match @flight.status() {
-    :tumbling => "Which way? (n, e, s, w, undo, help or quit)"
+    :tumbling => "Which way? (n, e, s, w, undo, hint, help or quit)"
     :won => {
       is_shortest = @flight.landings.size == @puzzle.route.size
       praise = if is_shortest { "No route is shorter!" } else { "There's a shorter route, too." }
       "TOUCHDOWN! You're on your feet in the sunshine.\n{praise} Type next for another comet."
     }
-    :camera_broken => "CRUNCH! The camera broke on sharp ground.\nType undo or restart."
+    :camera_broken => "CRUNCH! The camera broke on sharp ground.\nType undo, restart or hint."
     :out_of_bounces => {
       is_in_sun = @flight.lander().spot.face == @flight.course.site
       place = if is_in_sun { "in the sun, but not on your legs" } else { "in the shade" }
-      "OUT OF BOUNCES. You've come to rest {place}.\nType undo or restart."
+      "OUT OF BOUNCES. You've come to rest {place}.\nType undo, restart or hint."
     }
   }
 }

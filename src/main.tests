@@ -25,13 +25,13 @@ test "each way to lose is explained" with scenarios {
   with_game(() => {
     expect played("", "w\nn\n").ends_with("""
       CRUNCH! The camera broke on sharp ground.
-      Type undo or restart.
+      Type undo, restart or hint.
       This flight is over. Type undo, restart or next.
 
       """)
     expect played("", "s n n n").ends_with("""
       OUT OF BOUNCES. You've come to rest in the shade.
-      Type undo or restart.
+      Type undo, restart or hint.
       (The flight ended with 1 hop of that line left over.)
 
       """)
@@ -60,5 +60,13 @@ test "any comet can be chosen, from the first to the last" with scenarios {
     expect played("--comet 7", "").contains("=== COMET 7:")
     expect played("--comet {Int.max_value()}", "next\n").ends_with("This is the last comet.\n")
     expect run_command("--comet 0").exit_code == 2
+  })
+}
+
+test "a hint gives the next hop, or says how far to go back" with scenarios {
+  with_game(() => {
+    expect played("", "hint\n").ends_with("says: hop east. You can be home in 2 hops.\n")
+    expect played("", "w\nhint\n").contains("Undo 1 hop, and then hop east.")
+    expect played("", "e w\nhint\n").contains("You've landed already.")
   })
 }
