@@ -1,8 +1,10 @@
 // Plays Land on Your Feet, reading a command from each line of standard input.
 import cli
 import io
+import terminal
 import ./command
 import ./game { Game }
+import ./paint
 import ./puzzle
 
 // Bounce a lander around a comet, and reach the sunny site with its legs down.
@@ -19,17 +21,22 @@ fn main() -> u8 {
 }
 
 fn play(take current: Game) {
-  Console.print(game.welcome)
-  Console.print(current.view())
+  show(game.welcome)
+  show(current.view())
 
   var input = io.stdin()
   while input.read_line() is some(line) {
     order = command.parse(line) else {
-      Console.print("That isn't a command. Type n, e, s or w to hop, or help for the rest.")
+      show("That isn't a command. Type n, e, s or w to hop, or help for the rest.")
       continue
     }
 
-    Console.print(current.obey(order))
+    show(current.obey(order))
     if order == :quit { return }
   }
+}
+
+fn show(text: Str) {
+  has_color = terminal.palette(:output) is not (:plain | :no_color)
+  if has_color { Console.print(paint.in_color(text)) } else { Console.print(text) }
 }

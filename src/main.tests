@@ -1,5 +1,5 @@
 // These tests run the real main on a simulated machine.
-import server/scenarios { CommandResult, run_command }
+import server/scenarios { CommandResult, run_command, start_command }
 
 fn with_game(scene: fn()) { scenarios.run(main, autostart: false, scene) }
 
@@ -68,5 +68,16 @@ test "a hint gives the next hop, or says how far to go back" with scenarios {
     expect played("", "hint\n").ends_with("says: hop east. You can be home in 2 hops.\n")
     expect played("", "w\nhint\n").contains("Undo 1 hop, and then hop east.")
     expect played("", "e w\nhint\n").contains("You've landed already.")
+  })
+}
+
+test "a terminal gets color, and a pipe doesn't" with scenarios {
+  with_game(() => {
+    expect not played("", "").contains("\u{1b}")
+
+    process = start_command("", has_terminal: true)
+    process.type_text("quit\n")
+    expect process.wait_for_exit(1m) == 0
+    expect process.terminal_output().contains(paint.in_color("@"))
   })
 }

@@ -1,0 +1,23 @@
+// Colors the game's marks for a terminal, so that they stand out from the map's lines.
+
+const plain = "\u{1b}[0m"
+
+// These characters mean the same wherever the game prints them.
+table style_of(mark: Char) -> Str? {
+  '@'                => "\u{1b}[1;36m"  // bold cyan
+  '*'                => "\u{1b}[1;33m"  // bold yellow
+  '^'                => "\u{1b}[31m"    // red
+  '/' or '\\' or '_' => "\u{1b}[2m"     // faint
+  _                  => none
+}
+
+pub fn in_color(text: Str) -> Text {
+  var painted = ""
+  for mark in text.chars {
+    painted.add(if style_of(mark) is some(style) { "{style}{mark}{plain}" } else { "{mark}" })
+  }
+
+  painted
+}
+
+expect in_color("a @\n") == "a \u{1b}[1;36m@\u{1b}[0m\n"
