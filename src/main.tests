@@ -81,3 +81,19 @@ test "a terminal gets color, and a pipe doesn't" with scenarios {
     expect process.terminal_output().contains(paint.in_color("@"))
   })
 }
+
+test "a win by a longer route, and the site without the legs, are told apart" with scenarios {
+  with_game(() => {
+    expect played("", "n e s\n").contains("There's a shorter route, too.")
+    expect played("", "s e e\n").contains("come to rest in the sun, but not on your legs.")
+  })
+}
+
+const comet5_after_a_hop: [u8] = embed "../test/comet5.out"
+
+// This also fails if a change to the generator gives players a different comet 5.
+test "a whole screen, checked by hand" with scenarios {
+  with_game(() => {
+    expect played("--comet 5", "s\n").bytes.ends_with(comet5_after_a_hop)
+  })
+}
