@@ -18,3 +18,18 @@
 5. My bounces never grow longer, and I get no hop after the last one, a win or a broken camera.
 6. Going around a corner can turn my lander in a way that flat ground never could.
 7. The screen tells me the truth: no face is hidden, and a hop does what its forecast said.
+
+## Other rules that a player would notice
+
+- North is carried along the ground with the lander, so it isn't a fixed direction on the map.
+- A comet gives one more bounce than its shortest route needs. Two bounces in a row may be equal.
+- Neither the start nor the site is sharp, and they're never the same face.
+- Sharp ground always matters. On comet 1 it spoils a first hop, and on every other comet it spoils
+  a route that would have won in no more hops than the shortest.
+- Undo and hints are free and unlimited, even after a flight has ended. Nothing is saved.
+- A line with a mistyped word does nothing. Hops that are left on a line when the flight ends are
+  dropped, and the game says so.
+- A face on the map has room for two marks. Sharp ground and the site always show, then the
+  journey's latest number there, and then the next hop's letters.
+- The marks are colored only on a terminal, and not if NO_COLOR is set.
+- The end of the input ends the game, with exit code 0.
