@@ -5,7 +5,6 @@
 //    /  \___\
 //    \  /   /
 //     \/___/
-import arrays
 import ./canvas { Canvas }
 import ./comet { Comet, Face }
 import ./space { Axis, Point }
@@ -88,7 +87,7 @@ pub fn draw(comet: Comet, label: fn(Face) -> Label) -> List<Text> {
 }
 
 // Gives the places of each face's corners on the canvas.
-fn lay_out(faces: [Face]) -> List<[Place; 4]> {
+fn lay_out(faces: [Face]) -> List<List<Place>> {
   near = faces.flat_map(face => corners(face).map(corner => project(corner, :near)))
   left = near.map(place => place.column).min() else panic("a comet has faces")
   right = near.map(place => place.column).max() else panic("a comet has faces")
@@ -97,7 +96,7 @@ fn lay_out(faces: [Face]) -> List<[Place; 4]> {
   faces.map(face => {
     hemisphere = hemisphere_of(face)
     origin = if hemisphere == :near { -left } else { (right - left) + gap + right }
-    arrays.map(corners(face), corner => {
+    corners(face).map(corner => {
       place = project(corner, hemisphere)
       Place { column: origin + place.column, row: place.row - top }
     })
