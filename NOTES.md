@@ -8,6 +8,8 @@
 - **What does sharp ground do?** It ends the flight if a hop lands on it camera first. Any other
   side may land there, and flying over it is safe.
 - **Must the winning hop be the last one?** No. "Within the available bounces" is read as any hop.
+- **Where does a hop go if two cubes touch along an edge alone,** as on comet 10? Four faces meet
+  there. The lander takes the other cube as a wall, and never slips through the crack between them.
 
 ## Rules that must always hold
 

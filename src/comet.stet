@@ -47,6 +47,14 @@ pub fn Spot.new(face: Face, north: Axis) -> Spot {
 pub fn Spot.heading(self, direction: Direction) -> Axis {
   claim result.is_square_to(@face.up)
 
+  // Seen from above, the compass runs clockwise.
+  claim match direction {
+    :north => result == @north
+    :east => result.cross(@north) == @face.up
+    :south => result == @north.opposite()
+    :west => @north.cross(result) == @face.up
+  }
+
   match direction {
     :north => @north
     :east => @north.cross(@face.up)
@@ -58,15 +66,43 @@ pub fn Spot.heading(self, direction: Direction) -> Axis {
 // What the ground does at the edge of a square. It falls away at a ledge, and rises at a wall.
 pub type Fold = flat | ledge | wall
 
+// Where two cubes touch along an edge alone, a ledge and a wall share that edge. The wall counts,
+// since the crack between the cubes has no width for the lander to get through.
 pub fn Comet.fold(self, spot: Spot, direction: Direction) -> Fold {
+  spec way = spot.heading(direction)
+  spec beside = Face { cube: spot.face.cube.moved(way), up: spot.face.up }
+  spec facing = Face { cube: spot.face.cube.moved(spot.face.up).moved(way), up: way.opposite() }
+  spec below = Face { cube: spot.face.cube, up: way }
+  claim (result == :flat) == @is_exposed(beside)
+  claim if @is_exposed(spot.face) { (result == :wall) == @is_exposed(facing) }
+  claim if @is_exposed(spot.face) {
+    (result == :ledge) == (@is_exposed(below) and not @is_exposed(facing))
+  }
+
   ahead = spot.face.cube.moved(spot.heading(direction))
   if @cubes.has(ahead.moved(spot.face.up)) { return :wall }
   if @cubes.has(ahead) { :flat } else { :ledge }
 }
 
+// Whether the edge of `a` that lies toward `ahead` is also the edge of `b` that lies away from
+// `onward`. This compares the edges' midpoints, doubled to keep them whole.
+spec fn share_an_edge(a: Face, ahead: Axis, b: Face, onward: Axis) -> Bool {
+  2 * a.cube.x + a.up.x + ahead.x == 2 * b.cube.x + b.up.x - onward.x
+    and 2 * a.cube.y + a.up.y + ahead.y == 2 * b.cube.y + b.up.y - onward.y
+    and 2 * a.cube.z + a.up.z + ahead.z == 2 * b.cube.z + b.up.z - onward.z
+}
+
 // The next square in that direction.
 pub fn Comet.step(self, spot: Spot, direction: Direction) -> Spot {
   claim if @is_exposed(spot.face) { @is_exposed(result.face) }
+
+  // It crosses the one edge that lies that way, and the same direction then leads straight on.
+  claim share_an_edge(spot.face, spot.heading(direction), result.face, result.heading(direction))
+  claim result.face.up == match @fold(spot, direction) {
+    :flat => spot.face.up
+    :ledge => spot.heading(direction)
+    :wall => spot.heading(direction).opposite()
+  }
 
   cube = spot.face.cube
   up = spot.face.up
@@ -90,4 +126,11 @@ pub proof fn a_step_can_be_retraced(comet: Comet, spot: Spot, out: Direction, ba
   require comet.is_exposed(spot.face), are_opposite(out, back)
 
   claim comet.step(comet.step(spot, out), back) == spot
+}
+
+// The lander is in the empty cell above its face. It only ever leaves that cell by an open side.
+pub proof fn no_step_squeezes_between_cubes(comet: Comet, spot: Spot, direction: Direction) {
+  spec cell = spot.face.cube.moved(spot.face.up)
+  spec next = comet.step(spot, direction).face
+  claim next.cube.moved(next.up) == cell or not comet.cubes.has(cell.moved(spot.heading(direction)))
 }

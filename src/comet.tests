@@ -40,3 +40,32 @@ test "three steps around a corner come back with the compass turned" {
   end = comet.step(comet.step(comet.step(start, :north), :east), :south)
   expect end == Spot(start.face, :plus_x)
 }
+
+// Seen from the side, with y to the right and z up, the cubes are A and B:
+//
+//     . B
+//     A .
+//
+// A's top leads up B's left side, and A's right side leads along B's underside.
+test "where two cubes touch along an edge alone, the ground leads onto the other cube" {
+  comet = Comet { cubes: Set.of([Point { x: 0, y: 0, z: 0 }, Point { x: 0, y: 1, z: 1 }]) }
+  start = Spot(face(0, 0, 0, :plus_z), :plus_y)
+  way: List<(Fold, Face)> = [
+    (:wall, face(0, 1, 1, :minus_y)),
+    (:ledge, face(0, 1, 1, :plus_z)),
+    (:ledge, face(0, 1, 1, :plus_y)),
+    (:ledge, face(0, 1, 1, :minus_z)),
+    (:wall, face(0, 0, 0, :plus_y)),
+    (:ledge, face(0, 0, 0, :minus_z)),
+    (:ledge, face(0, 0, 0, :minus_y)),
+    (:ledge, face(0, 0, 0, :plus_z)),
+  ]
+  var spot = start
+  for (fold, next) in way {
+    expect comet.fold(spot, :north) == fold
+    spot = comet.step(spot, :north)
+    expect spot.face == next
+  }
+
+  expect spot == start
+}

@@ -41,6 +41,16 @@ test "a ledge keeps the same side down, and a wall meets the top" {
   expect upright(0, 0).hop(comet, :north, 1).side_down() == :antenna
 }
 
+// It meets the second cube's side with its top, and then two ledges keep that side down.
+test "a hop climbs a cube that touches its own along an edge alone" {
+  upper = Point { x: 0, y: 1, z: 1 }
+  comet = Comet { cubes: Set.of([Point { x: 0, y: 0, z: 0 }, upper]) }
+  (bounce, up) = each((1, Axis.minus_y), (2, Axis.plus_z), (3, Axis.plus_y))
+  landed = upright(0, 0).hop(comet, :north, bounce)
+  expect landed.spot.face == Face { cube: upper, up }
+  expect landed.side_down() == :antenna
+}
+
 test "every hop turns the lander over in space" {
   var comet = Comet.block(2, 2, 1)
   comet.cubes.add(Point { x: 0, y: 1, z: 1 })
