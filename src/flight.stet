@@ -27,6 +27,8 @@ pub fn Flight.new(take course: Course) -> Flight { Flight { course, landings: []
 
 pub fn Flight.lander(self) -> Lander {
   claim @course.terrain.comet.is_exposed(result.spot.face)
+  claim result
+    == if @landings.is_empty() { @course.start } else { @landings[@landings.size - 1].lander }
 
   @landings.last()?.lander else @course.start
 }
@@ -56,6 +58,9 @@ pub fn Flight.status(self) -> Status {
 // Where the next hop would land, or none if the flight is over.
 pub fn Flight.forecast(self, direction: Direction) -> Lander? {
   claim (result is not none) == (@status() == :tumbling)
+  claim if result is some(landed) {
+    landed == @lander().hop(@course.terrain.comet, direction, @course.bounces[@landings.size])
+  }
 
   if @status() != :tumbling { return none }
   @lander().hop(@course.terrain.comet, direction, @bounces_left()[0])

@@ -26,6 +26,10 @@ fn Lander.tumble(self, comet: Comet, direction: Direction) -> Lander {
     :wall => @side_up()
   }
 
+  // It tips forward, with no twist: its top comes to the front, and its front goes underneath.
+  claim result.orientation.side_facing(@spot.heading(direction)) == @side_up()
+  claim result.orientation.side_facing(@spot.face.up.opposite()) == @side_toward(direction)
+
   Lander {
     spot: comet.step(@spot, direction),
     orientation: @orientation.turned(@spot.face.up, @spot.heading(direction)),
@@ -34,6 +38,13 @@ fn Lander.tumble(self, comet: Comet, direction: Direction) -> Lander {
 
 pub fn Lander.hop(self, comet: Comet, direction: Direction, bounce: Bounce) -> Lander {
   claim if comet.is_exposed(@spot.face) { comet.is_exposed(result.spot.face) }
+
+  // It crosses as many squares as its bounce, all in the one direction.
+  claim result == match bounce {
+    1 => @tumble(comet, direction)
+    2 => @tumble(comet, direction).tumble(comet, direction)
+    else => @tumble(comet, direction).tumble(comet, direction).tumble(comet, direction)
+  }
 
   var lander = self
   for _ in 0..bounce { lander = lander.tumble(comet, direction) }
