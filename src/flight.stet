@@ -1,11 +1,13 @@
 // The rules of one attempt at a comet: when the lander may hop, and how the attempt ends.
 import ./comet { Comet, Direction, Face }
 import ./lander { Bounce, Lander }
-import ./space { Axis }
+import ./rules { end_of, is_crashed, is_flying, is_home, wins }
 
 pub data Terrain { comet: Comet, sharp: Set<Face> }
 
 pub fn Terrain.breaks_camera(self, lander: Lander) -> Bool {
+  claim result == is_crashed(lander, self)
+
   lander.side_down() == :camera and @sharp.has(lander.spot.face)
 }
 
@@ -35,17 +37,9 @@ pub fn Flight.lander(self) -> Lander {
 
 pub fn Flight.bounces_left(self) -> [Bounce] { @course.bounces[@landings.size..] }
 
-// Whether a part that points this way is pressed against the cube that the lander is on.
-spec fn is_grounded(part: Axis, face: Face) -> Bool {
-  face.up.x + part.x == 0 and face.up.y + part.y == 0 and face.up.z + part.z == 0
-}
-
 pub fn Flight.status(self) -> Status {
-  spec face = @lander().spot.face
-  spec pose = @lander().orientation
-  claim (result == :won) == (face == @course.site and is_grounded(pose.legs, face))
-  claim (result == :camera_broken)
-    == (@course.terrain.sharp.has(face) and is_grounded(pose.camera, face))
+  claim (result == :won) == is_home(@lander(), @course.site)
+  claim (result == :camera_broken) == is_crashed(@lander(), @course.terrain)
   claim if result == :tumbling { @landings.size < @course.bounces.size }
   claim if result == :out_of_bounces { @landings.size == @course.bounces.size }
 
@@ -91,10 +85,16 @@ pub fn Flight.undo(edit self) -> Bool {
 
 // Flies the route by the same rules as a player would.
 pub fn Course.is_won_by(self, route: [Direction]) -> Bool {
-  claim if result { route.size <= @bounces.size }
+  claim result == wins(@terrain, @site, @start, @bounces, route)
 
   var flight = Flight(self)
-  for direction in route {
+  for made, direction in route {
+    invariant identical(flight.course, self) and flight.landings.size == made
+    invariant flight.lander() == end_of(@terrain.comet, @start, @bounces, route[..made])
+    invariant every i in 0..made {
+      is_flying(end_of(@terrain.comet, @start, @bounces, route[..i]), @terrain, @site)
+    }
+
     if not flight.hop(direction) { return false }
   }
 

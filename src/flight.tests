@@ -46,3 +46,9 @@ test "the check refuses a route that's short, long, wrong or breaks the camera" 
   expect not slab(top(1, 4), [], [1, 1, 1]).is_won_by(route)
   expect not slab(top(1, 4), [top(1, 1)], [1, 1, 1, 1]).is_won_by(route)
 }
+
+test "the check refuses a route whose last hop crashes, or uses up the bounces away from home" {
+  expect not slab(top(1, 4), [top(1, 1)], [1, 1]).is_won_by([:north])
+  expect not slab(top(1, 4), [], [2]).is_won_by([:north])
+  expect not slab(top(1, 2), [], [2]).is_won_by([:north])
+}
