@@ -1,7 +1,7 @@
 // The rules of one attempt at a comet: when the lander may hop, and how the attempt ends.
 import ./comet { Comet, Direction, Face }
 import ./lander { Bounce, Lander }
-import ./rules { end_of, is_crashed, is_flying, is_home, wins }
+import ./rules { Launch, is_crashed, is_home }
 
 pub data Terrain { comet: Comet, sharp: Set<Face> }
 
@@ -15,6 +15,10 @@ pub type Bounces = List<Bounce> where every i in 1..it.size { it[i] <= it[i - 1]
 
 pub data Course { terrain: Terrain, start: Lander, site: Face, bounces: Bounces }
   where terrain.comet.is_exposed(start.spot.face)
+
+pub spec fn Course.launch(self) -> Launch {
+  Launch { terrain: @terrain, start: @start, bounces: @bounces }
+}
 
 pub type Status = tumbling | won | camera_broken | out_of_bounces
 
@@ -85,15 +89,13 @@ pub fn Flight.undo(edit self) -> Bool {
 
 // Flies the route by the same rules as a player would.
 pub fn Course.is_won_by(self, route: [Direction]) -> Bool {
-  claim result == wins(@terrain, @site, @start, @bounces, route)
+  claim result == @launch().wins(@site, route)
 
   var flight = Flight(self)
   for made, direction in route {
     invariant identical(flight.course, self) and flight.landings.size == made
-    invariant flight.lander() == end_of(@terrain.comet, @start, @bounces, route[..made])
-    invariant every i in 0..made {
-      is_flying(end_of(@terrain.comet, @start, @bounces, route[..i]), @terrain, @site)
-    }
+    invariant flight.lander() == @launch().end_of(route[..made])
+    invariant every i in 0..made { not @launch().is_over(@site, route[..i]) }
 
     if not flight.hop(direction) { return false }
   }

@@ -1,6 +1,6 @@
 // What it means to win, for claims to use. It shares only `Lander.hop` with the code that judges a
 // flight and with the search. Keep it apart, so that a slip in either can't change it too.
-import ./comet { Comet, Direction, Face }
+import ./comet { Direction, Face }
 import ./flight { Terrain }
 import ./lander { Bounce, Lander }
 import ./space { Axis }
@@ -18,28 +18,23 @@ pub spec fn is_crashed(lander: Lander, terrain: Terrain) -> Bool {
   terrain.sharp.has(lander.spot.face) and is_grounded(lander.orientation.camera, lander.spot.face)
 }
 
+// A lander with some bounces ahead of it, at the start of a flight or partway through.
+pub spec data Launch { terrain: Terrain, start: Lander, bounces: [Bounce] }
+
 // Where a route takes the lander if nothing stops it. Each hop uses the next bounce.
-pub spec fn end_of(comet: Comet, start: Lander, bounces: [Bounce], route: [Direction]) -> Lander {
-  last = route.last() else return start
-  bounce = bounces.get(route.size - 1) else return start
-  end_of(comet, start, bounces, route[..route.size - 1]).hop(comet, last, bounce)
+pub spec fn Launch.end_of(self, route: [Direction]) -> Lander {
+  last = route.last() else return @start
+  bounce = @bounces.get(route.size - 1) else return @start
+  @end_of(route[..route.size - 1]).hop(@terrain.comet, last, bounce)
+}
+
+pub spec fn Launch.is_over(self, site: Face, route: [Direction]) -> Bool {
+  is_home(@end_of(route), site) or is_crashed(@end_of(route), @terrain)
 }
 
 // The route has a bounce for each hop, ends at home, and isn't cut short by a crash or a win.
-pub spec fn wins(
-  terrain: Terrain,
-  site: Face,
-  start: Lander,
-  bounces: [Bounce],
-  route: [Direction],
-) -> Bool {
-  route.size <= bounces.size
-    and is_home(end_of(terrain.comet, start, bounces, route), site)
-    and every made in 0..route.size {
-      is_flying(end_of(terrain.comet, start, bounces, route[..made]), terrain, site)
-    }
-}
-
-pub spec fn is_flying(lander: Lander, terrain: Terrain, site: Face) -> Bool {
-  not is_home(lander, site) and not is_crashed(lander, terrain)
+pub spec fn Launch.wins(self, site: Face, route: [Direction]) -> Bool {
+  route.size <= @bounces.size
+    and is_home(@end_of(route), site)
+    and every made in 0..route.size { not @is_over(site, route[..made]) }
 }
