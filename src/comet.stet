@@ -22,9 +22,24 @@ pub fn Comet.is_exposed(self, face: Face) -> Bool {
 }
 
 pub fn Comet.exposed_faces(self) -> List<Face> {
+  claim every face: Face {
+    result.count_of(face) == if @is_exposed(face) { 1 } else { 0 }
+  }
+
   var faces = List<Face>()
   for cube in @cubes {
-    for up in Axis.all {
+    invariant every face: Face {
+      faces.count_of(face) == if @is_exposed(face) and not _rest.has(face.cube) { 1 } else { 0 }
+    }
+
+    spec before = faces
+    for at, up in Axis.all {
+      invariant every face: Face {
+        faces.count_of(face)
+          == before.count_of(face)
+            + if @is_exposed(face) and face.cube == cube and Int(face.up) < at { 1 } else { 0 }
+      }
+
       if @is_exposed(Face { cube, up }) { faces.push(Face { cube, up }) }
     }
   }

@@ -4,6 +4,7 @@ import ./comet { Direction, Face, Spot }
 import ./flight { Bounces, Course, Terrain }
 import ./lander { Lander }
 import ./orientation { all_orientations }
+import ./rules { Launch, spare_bounces_change_nothing }
 import ./search { Route, soft_landings }
 import ./shape { Span }
 import ./space { Axis }
@@ -17,6 +18,22 @@ pub type Puzzle {
   pub readonly route: Route,
 }
   claim @course.is_won_by(@route)
+  claim is_shortest_win(@course, @route)
+  claim @course.bounces.size == @route.size + 1
+  claim has_fair_ends(@course)
+
+spec fn has_fair_ends(course: Course) -> Bool {
+  first = course.start.spot.face
+  first != course.site
+    and not course.terrain.sharp.has(first)
+    and not course.terrain.sharp.has(course.site)
+}
+
+spec fn is_shortest_win(course: Course, route: [Direction]) -> Bool {
+  course.launch().wins(course.site, route) and every other: Route {
+    if course.launch().wins(course.site, other) { route.size <= other.size }
+  }
+}
 
 // How the sharp ground has to matter. Two hops leave no room for a spoiled route.
 type Trap = spoils_a_route | spoils_a_first_hop
@@ -47,23 +64,60 @@ pub fn Puzzle.new(number: Number) -> Puzzle {
   }
 }
 
-// Makes a comet, and looks on it for a site that's worth playing for. The shortest route there has
-// to leave just one bounce to spare.
+// Makes a comet, and drops the lander on it.
 fn propose(edit rng: random.Rng, difficulty: Difficulty) -> (Course, Route)? {
+  claim if result is some((course, route)) {
+    is_shortest_win(course, route)
+      and course.bounces.size == route.size + 1
+      and has_fair_ends(course)
+  }
+
   comet = shape.carve(edit rng, difficulty.span, difficulty.chips)
   var faces = comet.exposed_faces()
   rng.shuffle(edit faces)
   start = drop_lander(edit rng, faces.pop() else panic("a comet has faces"))
-  terrain = Terrain { comet, sharp: Set.of(faces.filter(_ => rng.chance(sharp_share))) }
+  prove not faces.has(start.spot.face)
+  terrain = Terrain { comet, sharp: scatter_sharp_ground(edit rng, faces) }
+  prove not terrain.sharp.has(start.spot.face)
+  choose_site(terrain, start, faces, difficulty)
+}
 
+// Takes the first site that's worth playing for. The shortest route there has to leave just one
+// bounce to spare.
+fn choose_site(
+  terrain: Terrain,
+  start: Lander,
+  sites: [Face],
+  difficulty: Difficulty,
+) -> (Course, Route)? {
+  proved require not sites.has(start.spot.face) and not terrain.sharp.has(start.spot.face)
+  claim if result is some((course, route)) {
+    is_shortest_win(course, route)
+      and course.bounces.size == route.size + 1
+      and has_fair_ends(course)
+  }
+
+  comet = terrain.comet
   needed = difficulty.bounces[..difficulty.bounces.size - 1]
   safe = soft_landings(terrain, start, needed)
   reckless = soft_landings(Terrain { comet, sharp: Set() }, start, needed)
-  for site in faces {
+  for site in sites {
     route = safe.get(site) else continue
     if route.size < needed.size or terrain.sharp.has(site) { continue }
 
     course = Course { terrain, start, site, bounces: difficulty.bounces }
+    spec short = Launch { terrain, start, bounces: needed }
+    proof spare_bounces_change_nothing(short, course.launch())
+    prove not short.is_over(site, [])
+    prove short.wins(site, route)
+    prove course.launch().wins(site, route)
+    prove every other: Route {
+      if course.launch().wins(site, other) { route.size <= other.size }
+    } by {
+      prove not other.is_empty()
+      prove if other.size <= needed.size { short.wins(site, other) }
+    }
+
     has_trap = match difficulty.trap {
       :spoils_a_route =>
         not course.is_won_by(reckless.get(site) else panic("smooth ground blocks no route"))
@@ -77,7 +131,20 @@ fn propose(edit rng: random.Rng, difficulty: Difficulty) -> (Course, Route)? {
   none
 }
 
+fn scatter_sharp_ground(edit rng: random.Rng, faces: [Face]) -> Set<Face> {
+  claim every face in result { faces.has(face) }
+
+  var sharp = Set<Face>()
+  for face in faces {
+    if rng.chance(sharp_share) { sharp.add(face) }
+  }
+
+  sharp
+}
+
 fn drop_lander(edit rng: random.Rng, face: Face) -> Lander {
+  claim result.spot.face == face
+
   var spots = List<Spot>()
   for north in Axis.all {
     if north.is_square_to(face.up) { spots.push(Spot(face, north)) }
