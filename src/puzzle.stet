@@ -4,7 +4,7 @@ import ./comet { Direction, Face, Spot }
 import ./flight { Bounces, Course, Terrain }
 import ./lander { Lander }
 import ./orientation { all_orientations }
-import ./rules { Launch, spare_bounces_change_nothing }
+import ./rules { Launch, is_crashed, spare_bounces_change_nothing }
 import ./search { Route, soft_landings }
 import ./shape { Span }
 import ./space { Axis }
@@ -21,6 +21,11 @@ pub type Puzzle {
   claim is_shortest_win(@course, @route)
   claim @course.bounces.size == @route.size + 1
   claim has_fair_ends(@course)
+  claim is_trapped(
+    @course,
+    if @number == 1 { :spoils_a_first_hop } else { :spoils_a_route },
+    @route.size,
+  )
 
 spec fn has_fair_ends(course: Course) -> Bool {
   first = course.start.spot.face
@@ -37,6 +42,19 @@ spec fn is_shortest_win(course: Course, route: [Direction]) -> Bool {
 
 // How the sharp ground has to matter. Two hops leave no room for a spoiled route.
 type Trap = spoils_a_route | spoils_a_first_hop
+
+// A spoiled route is one of at most `hops` hops that would have won on smooth ground.
+spec fn is_trapped(course: Course, trap: Trap, hops: Int) -> Bool {
+  launch = course.launch()
+  match trap {
+    :spoils_a_route => any route: Route {
+      route.size <= hops
+        and launch.smoothed().wins(course.site, route)
+        and not launch.wins(course.site, route)
+    }
+    :spoils_a_first_hop => any way: Direction { is_crashed(launch.end_of([way]), course.terrain) }
+  }
+}
 
 data Difficulty { span: Span, chips: Size, bounces: Bounces, trap: Trap = :spoils_a_route }
 
@@ -70,6 +88,7 @@ fn propose(edit rng: random.Rng, difficulty: Difficulty) -> (Course, Route)? {
     is_shortest_win(course, route)
       and course.bounces.size == route.size + 1
       and has_fair_ends(course)
+      and is_trapped(course, difficulty.trap, route.size)
   }
 
   comet = shape.carve(edit rng, difficulty.span, difficulty.chips)
@@ -95,6 +114,7 @@ fn choose_site(
     is_shortest_win(course, route)
       and course.bounces.size == route.size + 1
       and has_fair_ends(course)
+      and is_trapped(course, difficulty.trap, route.size)
   }
 
   comet = terrain.comet
@@ -125,7 +145,23 @@ fn choose_site(
         Direction.all.any(way => terrain.breaks_camera(start.hop(comet, way, needed[0])))
     }
 
-    if has_trap { return (course, route) }
+    if has_trap {
+      prove is_trapped(course, difficulty.trap, route.size) by {
+        if difficulty.trap == :spoils_a_route {
+          spare_bounces_change_nothing(short.smoothed(), course.launch().smoothed())
+          prove short.smoothed().wins(site, reckless[site])
+          prove course.launch().smoothed().wins(site, reckless[site])
+        } else {
+          if Direction.all.first_where(
+            way => terrain.breaks_camera(start.hop(comet, way, needed[0]))
+          ) is some(way) {
+            prove is_crashed(course.launch().end_of([way]), terrain)
+          }
+        }
+      }
+
+      return (course, route)
+    }
   }
 
   none

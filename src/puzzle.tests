@@ -19,6 +19,29 @@ test "no route beats a comet's own, and sharp ground is a real danger" {
   expect ends.any(end => end.0 == :camera_broken)
 }
 
+// Whether any way to go on wins on smooth ground in time, after breaking the camera on the real
+// one.
+fn has_spoiled_route(course: Course, lander: Lander, bounces: [Int], is_broken: Bool) -> Bool {
+  if lander.spot.face == course.site and lander.side_down() == :legs { return is_broken }
+
+  bounce = bounces.first() else return false
+  Direction.all.any(direction => {
+    next = lander.hop(course.terrain.comet, direction, bounce)
+    breaks = next.side_down() == :camera and course.terrain.sharp.has(next.spot.face)
+    has_spoiled_route(course, next, bounces[1..], is_broken or breaks)
+  })
+}
+
+test "after comet 1, sharp ground spoils a route that's as short as the comet's own" {
+  puzzle = Puzzle(each(2..=20))
+  course = puzzle.course
+  expect has_spoiled_route(course, course.start, course.bounces[..puzzle.route.size], false)
+}
+
+test "on comet 1, sharp ground spoils a first hop" {
+  expect outcomes(Flight(Puzzle(1).course), 1).has((:camera_broken, 1))
+}
+
 test "any number gives a fair comet" (number: Number) {
   puzzle = Puzzle(number)
   course = puzzle.course

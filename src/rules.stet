@@ -21,6 +21,10 @@ pub spec fn is_crashed(lander: Lander, terrain: Terrain) -> Bool {
 // A lander with some bounces ahead of it, at the start of a flight or partway through.
 pub spec data Launch { terrain: Terrain, start: Lander, bounces: [Bounce] }
 
+pub spec fn Launch.smoothed(self) -> Launch {
+  Launch { ..self, terrain: Terrain { comet: @terrain.comet, sharp: Set() } }
+}
+
 // Where a route takes the lander if nothing stops it. Each hop uses the next bounce.
 pub spec fn Launch.end_of(self, route: [Direction]) -> Lander {
   last = route.last() else return @start
