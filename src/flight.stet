@@ -41,6 +41,14 @@ pub fn Flight.lander(self) -> Lander {
 
 pub fn Flight.bounces_left(self) -> [Bounce] { @course.bounces[@landings.size..] }
 
+// How the flight stood after its first `made` hops.
+pub spec fn Flight.launch_after(self, made: Int) -> Launch {
+  require 0 <= made <= @landings.size
+
+  start = if made == 0 { @course.start } else { @landings[made - 1].lander }
+  Launch { terrain: @course.terrain, start, bounces: @course.bounces[made..] }
+}
+
 pub fn Flight.status(self) -> Status {
   claim (result == :won) == is_home(@lander(), @course.site)
   claim (result == :camera_broken) == is_crashed(@lander(), @course.terrain)

@@ -7,8 +7,23 @@ pub data Hint { undos: Size, route: Route }
 
 // Takes back as few hops as it can. The flight's course has to be one that can be won.
 pub fn for_flight(take flight: Flight) -> Hint {
+  spec flown = old flight
+  spec site = flown.course.site
+  spec hops = flown.landings.size
+  claim result.undos <= hops
+    and flown.launch_after(hops - result.undos).is_shortest_win(site, result.route)
+  claim every fewer in 0..result.undos { flown.launch_after(hops - fewer).is_lost(site) }
+
   var undos = 0
   loop {
+    invariant identical(flight.course, flown.course) and flight.landings.size == hops - undos
+    invariant flight.landings == flown.landings[..flight.landings.size]
+    invariant every fewer in 0..undos { flown.launch_after(hops - fewer).is_lost(site) }
+
+    prove identical(
+      flight.launch_after(flight.landings.size),
+      flown.launch_after(flight.landings.size),
+    )
     if way_home(flight) is some(route) { return Hint { undos, route } }
     if not flight.undo() { panic("a puzzle can be won from its start") }
     undos += 1
@@ -16,6 +31,12 @@ pub fn for_flight(take flight: Flight) -> Hint {
 }
 
 fn way_home(flight: Flight) -> Route? {
+  spec launch = flight.launch_after(flight.landings.size)
+  claim match result {
+    some(route) => launch.is_shortest_win(flight.course.site, route)
+    none => launch.is_lost(flight.course.site)
+  }
+
   match flight.status() {
     :won => Route()
     :camera_broken | :out_of_bounces => none

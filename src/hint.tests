@@ -22,3 +22,26 @@ test "a player on a winning route is never sent back" {
     expect flight.hop(direction)
   }
 }
+
+// The slow way: plays every route.
+fn can_win(flight: Flight) -> Bool {
+  flight.status() == :won or Direction.all.any(direction => {
+    var next = copy flight
+    next.hop(direction) and can_win(next)
+  })
+}
+
+// Checks the hint here, and after every way of going on. `undos` is how far back the last flight
+// that could still be won is, if this one can't.
+fn check_every_hint(flight: Flight, undos: Int) {
+  needed = if can_win(flight) { 0 } else { undos }
+  expect for_flight(copy flight).undos == needed
+  for direction in Direction.all {
+    var next = copy flight
+    if next.hop(direction) { check_every_hint(next, needed + 1) }
+  }
+}
+
+test "wherever the player gets to, a hint takes back no hop that could be kept" {
+  check_every_hint(Flight(Puzzle(each(1..=3)).course), 0)
+}

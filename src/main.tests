@@ -67,6 +67,9 @@ test "a hint gives the next hop, or says how far to go back" with scenarios {
   with_game(() => {
     expect played("", "hint\n").ends_with("says: hop east. You can be home in 2 hops.\n")
     expect played("", "w\nhint\n").contains("Undo 1 hop, and then hop east.")
+    expect played("", "e n n\nhint\n").ends_with(
+      "no way home from here.\nUndo 2 hops, and then hop west. You can be home in 1 hop.\n"
+    )
     expect played("", "e w\nhint\n").contains("You've landed already.")
   })
 }

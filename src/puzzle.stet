@@ -18,7 +18,7 @@ pub type Puzzle {
   pub readonly route: Route,
 }
   claim @course.is_won_by(@route)
-  claim is_shortest_win(@course, @route)
+  claim @course.launch().is_shortest_win(@course.site, @route)
   claim @course.bounces.size == @route.size + 1
   claim has_fair_ends(@course)
   claim is_trapped(
@@ -32,12 +32,6 @@ spec fn has_fair_ends(course: Course) -> Bool {
   first != course.site
     and not course.terrain.sharp.has(first)
     and not course.terrain.sharp.has(course.site)
-}
-
-spec fn is_shortest_win(course: Course, route: [Direction]) -> Bool {
-  course.launch().wins(course.site, route) and every other: Route {
-    if course.launch().wins(course.site, other) { route.size <= other.size }
-  }
 }
 
 // How the sharp ground has to matter. Two hops leave no room for a spoiled route.
@@ -85,7 +79,7 @@ pub fn Puzzle.new(number: Number) -> Puzzle {
 // Makes a comet, and drops the lander on it.
 fn propose(edit rng: random.Rng, difficulty: Difficulty) -> (Course, Route)? {
   claim if result is some((course, route)) {
-    is_shortest_win(course, route)
+    course.launch().is_shortest_win(course.site, route)
       and course.bounces.size == route.size + 1
       and has_fair_ends(course)
       and is_trapped(course, difficulty.trap, route.size)
@@ -111,7 +105,7 @@ fn choose_site(
 ) -> (Course, Route)? {
   proved require not sites.has(start.spot.face) and not terrain.sharp.has(start.spot.face)
   claim if result is some((course, route)) {
-    is_shortest_win(course, route)
+    course.launch().is_shortest_win(course.site, route)
       and course.bounces.size == route.size + 1
       and has_fair_ends(course)
       and is_trapped(course, difficulty.trap, route.size)

@@ -43,6 +43,16 @@ pub spec fn Launch.wins(self, site: Face, route: [Direction]) -> Bool {
     and every made in 0..route.size { not @is_over(site, route[..made]) }
 }
 
+pub spec fn Launch.is_shortest_win(self, site: Face, route: [Direction]) -> Bool {
+  @wins(site, route) and every other: List<Direction> {
+    if @wins(site, other) { route.size <= other.size }
+  }
+}
+
+pub spec fn Launch.is_lost(self, site: Face) -> Bool {
+  every route: List<Direction> { not @wins(site, route) }
+}
+
 // A route doesn't depend on the bounces that it leaves unused.
 pub proof fn spare_bounces_change_nothing(short: Launch, long: Launch) {
   require identical(short.terrain, long.terrain), short.start == long.start
