@@ -26,15 +26,29 @@ pub type Status = tumbling | won | camera_broken | out_of_bounces
 pub type Flight { pub readonly course: Course, pub readonly landings: List<Landing> }
   claim @landings.size <= @course.bounces.size
   claim every landing in @landings { @course.terrain.comet.is_exposed(landing.lander.spot.face) }
+  claim every made, landing in @landings {
+    is_fair_hop(@course, lander_after(@course, @landings, made), @course.bounces[made], landing)
+  }
 
 pub data Landing { direction: Direction, lander: Lander }
+
+spec fn lander_after(course: Course, landings: [Landing], made: Int) -> Lander {
+  landings.get(made - 1)?.lander else course.start
+}
+
+// The flight wasn't over yet, and the lander came down where that bounce takes it.
+spec fn is_fair_hop(course: Course, from: Lander, bounce: Bounce, landing: Landing) -> Bool {
+  not is_home(from, course.site)
+    and not is_crashed(from, course.terrain)
+    and from.hop(course.terrain.comet, landing.direction, bounce) returns _
+    and from.hop(course.terrain.comet, landing.direction, bounce) == landing.lander
+}
 
 pub fn Flight.new(take course: Course) -> Flight { Flight { course, landings: [] } }
 
 pub fn Flight.lander(self) -> Lander {
   claim @course.terrain.comet.is_exposed(result.spot.face)
-  claim result
-    == if @landings.is_empty() { @course.start } else { @landings[@landings.size - 1].lander }
+  claim result == lander_after(@course, @landings, @landings.size)
 
   @landings.last()?.lander else @course.start
 }
@@ -45,7 +59,7 @@ pub fn Flight.bounces_left(self) -> [Bounce] { @course.bounces[@landings.size..]
 pub spec fn Flight.launch_after(self, made: Int) -> Launch {
   require 0 <= made <= @landings.size
 
-  start = if made == 0 { @course.start } else { @landings[made - 1].lander }
+  start = lander_after(@course, @landings, made)
   Launch { terrain: @course.terrain, start, bounces: @course.bounces[made..] }
 }
 

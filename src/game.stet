@@ -39,12 +39,30 @@ pub type Game { puzzle: Puzzle, flight: Flight }
   claim identical(@flight.course, @puzzle.course)
 
 pub fn Game.new(number: Number) -> Game {
+  claim result.puzzle.number == number and result.flight.landings.is_empty()
+
   puzzle = Puzzle(number)
   Game { flight: Flight(puzzle.course), puzzle }
 }
 
 // Returns what to print.
 pub fn Game.obey(edit self, order: Command) -> Text {
+  spec before = old self
+  spec flown = before.flight.landings
+  claim if order is not (:next | :comet(_)) { identical(@puzzle, before.puzzle) }
+  claim match order {
+    :hops(directions) => has_flown(before.flight, @flight, directions)
+    :undo => @flight.landings == flown[..max(flown.size - 1, 0)]
+    :restart => @flight.landings.is_empty()
+    :next => if before.puzzle.number == Int.max_value() {
+      identical(self, before)
+    } else {
+      @puzzle.number == before.puzzle.number + 1 and @flight.landings.is_empty()
+    }
+    :comet(number) => @puzzle.number == number and @flight.landings.is_empty()
+    :hint | :look | :help | :quit => identical(self, before)
+  }
+
   match order {
     :hops(directions) => return @hop(directions)
     :undo => if not @flight.undo() { return "There's no hop to take back." }
@@ -60,8 +78,24 @@ pub fn Game.obey(edit self, order: Command) -> Text {
   @view()
 }
 
+// The hops were added in the order given, and only the end of the flight cut them short.
+spec fn has_flown(before: Flight, after: Flight, directions: [Direction]) -> Bool {
+  made = after.landings.size - before.landings.size
+  before.landings.is_prefix_of(after.landings)
+    and made <= directions.size
+    and (made == directions.size or after.status() != :tumbling)
+    and every at in 0..made {
+      after.landings[before.landings.size + at].direction == directions[at]
+    }
+}
+
 fn Game.hop(edit self, directions: [Direction]) -> Text {
+  claim identical(@puzzle, old @puzzle) and has_flown(old @flight, @flight, directions)
+
   for made, direction in directions {
+    invariant @flight.landings.size == (old @flight).landings.size + made
+      and has_flown(old @flight, @flight, directions[..made])
+
     if @flight.hop(direction) { continue }
     if made == 0 { return "This flight is over. Type undo, restart or next." }
 
