@@ -57,3 +57,158 @@ test "the screen fits 80 columns and tells the truth" (level: Level, route: List
     expect next_hop(flight)[1 + at].starts_with("  {letter(direction)}  {side} down")
   }
 }
+
+// The tests below read the panels as a player would, and compare them with hops that are really
+// made.
+
+fn after_hop(flight: Flight, direction: Direction) -> Flight? {
+  var next = copy flight
+  if next.hop(direction) { next } else { none }
+}
+
+fn mark_of(course: Course, face: Face, smooth: Str) -> Text {
+  if course.terrain.sharp.has(face) { "^" } else if face == course.site { "*" } else { "{smooth}" }
+}
+
+fn text_at(lines: [Text], column: Int, row: Int, width: Int) -> Text {
+  "{lines[row].pad_end(80)[column..column + width]}"
+}
+
+table compass(direction: Direction) -> (Str, Int, Int) {
+  :north => ("N", 0, -1)
+  :east  => ("E", 1, 0)
+  :south => ("S", 0, 1)
+  :west  => ("W", -1, 0)
+}
+
+fn check_nearby_surface(flight: Flight) {
+  course = flight.course
+  lines = nearby_surface(flight)
+  here = flight.lander().spot
+  expect text_at(lines, 12, 6, 3) == " @{mark_of(course, here.face, " ")}"
+  expect lines.join("").count("[") == if flight.status() == :tumbling { 4 } else { 0 }
+
+  for direction in Direction.all {
+    (_, east, south) = compass(direction)
+    landing = after_hop(flight, direction)?.lander().spot
+    var spot = here
+    for squares in 1..=3 {
+      edge = text_at(lines, 13 + east * (4 * squares - 2), 6 + south * (2 * squares - 1), 1)
+      expect edge == match course.terrain.comet.fold(spot, direction) {
+        :flat => " "
+        :ledge => if east == 0 { "-" } else { "|" }
+        :wall => "#"
+      }
+
+      spot = course.terrain.comet.step(spot, direction)
+      mark = mark_of(course, spot.face, ".")
+      expect text_at(lines, 12 + 4 * east * squares, 6 + 2 * south * squares, 3)
+        == if landing == spot { "[{mark}]" } else { " {mark} " }
+    }
+  }
+}
+
+fn check_forecast(flight: Flight) {
+  lines = next_hop(flight)
+  for at, direction in Direction.all {
+    after = after_hop(flight, direction) else {
+      expect lines.is_empty()
+      return
+    }
+
+    bounces = flight.course.bounces[flight.landings.size..]
+    expect lines[0].starts_with("NEXT HOP: {bounces[0]} square")
+    expect lines[6].words().filter_map(word => word.to_int()) == bounces[1..]
+
+    ground = match mark_of(flight.course, after.lander().spot.face, ".") {
+      "^" => "sharp ground"
+      "*" => "the sunny site"
+      else => "smooth ground"
+    }
+
+    ending = match after.status() {
+      :won => " - home!"
+      :camera_broken => " - crash!"
+      :tumbling | :out_of_bounces => ""
+    }
+
+    side = after.lander().side_down().name
+    expect lines[1 + at].lower_ascii()
+      == "  {compass(direction).0}  {side} down on {ground}{ending}".lower_ascii()
+  }
+}
+
+// What NOTES.md says that a face shows, with what matters most first.
+fn expected_marks(flight: Flight, face: Face, flown_over: Set<Face>) -> Text {
+  stops = [flight.course.start.spot.face] + flight.landings.map(hop => hop.lander.spot.face)
+  number = match stops.find_last_where(stop => stop == face) {
+    some(at) => if at == flight.landings.size { "@" } else { "{at}" }
+    none => ""
+  }
+
+  var marks = number
+  for direction in Direction.all {
+    if flight.forecast(direction)?.spot.face == face { marks.add(compass(direction).0) }
+  }
+
+  if marks == "" and flown_over.has(face) { marks = "." }
+
+  ground = mark_of(flight.course, face, "")
+  if marks == "" and ground == "*" { return "**" }
+  "{marks.first_bytes(2 - ground.size)}{ground}"
+}
+
+fn check_map(flight: Flight) {
+  comet = flight.course.terrain.comet
+  var flown_over = Set<Face>(), from = flight.course.start
+  for at, landing in flight.landings {
+    for squares in 1..flight.course.bounces[at] {
+      flown_over.add(from.hop(comet, landing.direction, squares).spot.face)
+    }
+
+    from = landing.lander
+  }
+
+  faces = comet.exposed_faces()
+  expected = Map.of(faces, face => (face, expected_marks(flight, face, flown_over).pad_start(2)))
+  expect journey_map(flight) == globe.draw(comet, face => expected[face])
+}
+
+fn check_screen(flight: Flight) {
+  check_nearby_surface(flight)
+  check_forecast(flight)
+  check_map(flight)
+
+  // No panel is written over another.
+  screen = draw(flight).join("\n")
+  for line in journey_map(flight) + nearby_surface(flight) + six_sides(flight) + next_hop(flight) {
+    expect screen.contains(line.trim_end())
+  }
+}
+
+fn check_every_screen(flight: Flight) {
+  check_screen(flight)
+  for direction in Direction.all {
+    if after_hop(flight, direction) is some(next) { check_every_screen(next) }
+  }
+}
+
+test "every screen of the first two comets is true, up to each crash, win and last bounce" {
+  check_every_screen(Flight(Puzzle(each(1, 2)).course))
+}
+
+test "each screen of a journey on a larger comet is true" (level: Level, route: List<Direction>) {
+  var flight = Flight(Puzzle(level).course)
+  check_screen(flight)
+  for direction in route {
+    if flight.hop(direction) { check_screen(flight) }
+  }
+}
+
+test "the nearby surface shows no next hop after a crash or a win, though bounces are left" {
+  flight = each(
+    flown(slab(top(1, 4), [top(1, 1)], [1, 1]), [:north]),
+    flown(slab(top(1, 4), [], [2, 2, 1]), [:north, :north]),
+  )
+  expect not nearby_surface(flight).join("").contains("[")
+}
