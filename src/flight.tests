@@ -52,3 +52,8 @@ test "the check refuses a route whose last hop crashes, or uses up the bounces a
   expect not slab(top(1, 4), [], [2]).is_won_by([:north])
   expect not slab(top(1, 2), [], [2]).is_won_by([:north])
 }
+
+test "bounces may stay the same, but never grow longer" {
+  expect Bounces.of([3, 2, 2, 1]) is not none
+  expect Bounces.of(each([1, 2], [3, 1, 2], [2, 2, 3, 1])) is none
+}

@@ -85,6 +85,23 @@ test "a terminal gets color, and a pipe doesn't" with scenarios {
   })
 }
 
+test "NO_COLOR leaves a terminal without color" with scenarios {
+  with_game(() => {
+    process = start_command("NO_COLOR=1", has_terminal: true)
+    process.type_text("quit\n")
+    expect process.wait_for_exit(1m) == 0
+    expect process.terminal_output().contains("@ you")
+    expect not process.terminal_output().contains("\u{1b}")
+  })
+}
+
+test "the short commands do what the long ones do" with scenarios {
+  with_game(() => {
+    expect played("", "s n\nu\nh\n?\nr\n\nq\nn\n")
+      == played("", "south north\nundo\nhint\nhelp\nrestart\nlook\nquit\n")
+  })
+}
+
 test "a win by a longer route, and the site without the legs, are told apart" with scenarios {
   with_game(() => {
     expect played("", "n e s\n").contains("There's a shorter route, too.")

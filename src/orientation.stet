@@ -28,6 +28,8 @@ pub fn all_orientations() -> List<Orientation> {
 pub fn Orientation.side_facing(self, way: Axis) -> Side {
   claim (result == :legs) == (way == @legs)
   claim (result == :camera) == (way == @camera)
+  claim (result == :antenna) == (way == @legs.opposite())
+  claim (result == :battery) == (way == @camera.opposite())
 
   if way == @legs { return :legs }
   if way == @legs.opposite() { return :antenna }

@@ -53,3 +53,29 @@ test "any number gives a fair comet" (number: Number) {
 
 expect Puzzle(12) == Puzzle(12)
 expect Puzzle(12).course != Puzzle(13).course
+
+// This fails if a change to the generator gives players different comets.
+test "the comets stay the same, and take more hops up to number 10" {
+  summaries = List.filled_by(12, at => {
+    puzzle = Puzzle(at + 1)
+    terrain = puzzle.course.terrain
+    route = puzzle.route.map(direction => direction.name.first_bytes(1)).join("")
+    bounces = puzzle.course.bounces.map(bounce => "{bounce}").join("")
+    "{terrain.comet.cubes.size} cubes, {terrain.sharp.size} sharp, {bounces}, {route}"
+  })
+
+  expect summaries == [
+    "7 cubes, 8 sharp, 211, ew",
+    "6 cubes, 4 sharp, 2211, ese",
+    "21 cubes, 14 sharp, 3211, wse",
+    "21 cubes, 22 sharp, 3211, eee",
+    "19 cubes, 18 sharp, 32211, sese",
+    "19 cubes, 16 sharp, 32211, wswn",
+    "17 cubes, 15 sharp, 332211, enesn",
+    "17 cubes, 12 sharp, 332211, eneew",
+    "17 cubes, 13 sharp, 332211, newsn",
+    "36 cubes, 34 sharp, 3322111, nwnewn",
+    "36 cubes, 22 sharp, 3322111, sneees",
+    "36 cubes, 20 sharp, 3322111, eneess",
+  ]
+}
