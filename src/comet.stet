@@ -17,7 +17,15 @@ pub fn Comet.block(width: Int, depth: Int, height: Int) -> Comet {
   Comet { cubes }
 }
 
+spec fn covers(cube: Point, face: Face) -> Bool {
+  cube.x - face.cube.x == face.up.x
+    and cube.y - face.cube.y == face.up.y
+    and cube.z - face.cube.z == face.up.z
+}
+
 pub fn Comet.is_exposed(self, face: Face) -> Bool {
+  claim result == (@cubes.has(face.cube) and every other in @cubes { not covers(other, face) })
+
   @cubes.has(face.cube) and not @cubes.has(face.cube.moved(face.up))
 }
 

@@ -49,9 +49,15 @@ pub fn Axis.cross(self, other: Axis) -> Axis {
   }
 }
 
+spec fn dot(a: Axis, b: Axis) -> Int { a.x * b.x + a.y * b.y + a.z * b.z }
+
 // Where this axis points after the quarter turn that carries `from` to `to`.
 pub fn Axis.turned(self, from: Axis, to: Axis) -> Axis {
   proved require from.is_square_to(to)
+
+  // It's a rotation in the plane of the two, which leaves the third axis alone.
+  claim dot(result, to) == dot(self, from) and dot(result, from) == -dot(self, to)
+  claim dot(result, from.cross(to)) == dot(self, from.cross(to))
 
   if self == from { return to }
   if self == to { return from.opposite() }
@@ -63,6 +69,8 @@ pub fn Axis.turned(self, from: Axis, to: Axis) -> Axis {
 pub data Point { x: Int, y: Int, z: Int }
 
 pub fn Point.moved(self, way: Axis) -> Point {
+  claim result.x - @x == way.x and result.y - @y == way.y and result.z - @z == way.z
+
   Point { x: @x + way.x, y: @y + way.y, z: @z + way.z }
 }
 
