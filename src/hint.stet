@@ -18,12 +18,10 @@ pub fn for_flight(take flight: Flight) -> Hint {
   loop {
     invariant identical(flight.course, flown.course) and flight.landings.size == hops - undos
     invariant flight.landings == flown.landings[..flight.landings.size]
+
+    // A hop is only taken back once the search has found no way home from there.
     invariant every fewer in 0..undos { flown.launch_after(hops - fewer).is_lost(site) }
 
-    prove identical(
-      flight.launch_after(flight.landings.size),
-      flown.launch_after(flight.landings.size),
-    )
     if way_home(flight) is some(route) { return Hint { undos, route } }
     if not flight.undo() { panic("a puzzle can be won from its start") }
     undos += 1

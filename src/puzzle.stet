@@ -91,7 +91,6 @@ fn propose(edit rng: random.Rng, difficulty: Difficulty) -> (Course, Route)? {
   start = drop_lander(edit rng, faces.pop() else panic("a comet has faces"))
   prove not faces.has(start.spot.face)
   terrain = Terrain { comet, sharp: scatter_sharp_ground(edit rng, faces) }
-  prove not terrain.sharp.has(start.spot.face)
   choose_site(terrain, start, faces, difficulty)
 }
 
@@ -128,7 +127,6 @@ fn choose_site(
     prove every other: Route {
       if course.launch().wins(site, other) { route.size <= other.size }
     } by {
-      prove not other.is_empty()
       prove if other.size <= needed.size { short.wins(site, other) }
     }
 

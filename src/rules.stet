@@ -61,17 +61,6 @@ pub proof fn spare_bounces_change_nothing(short: Launch, long: Launch) {
   claim every site: Face, route: List<Direction> {
     if route.size <= short.bounces.size { short.wins(site, route) == long.wins(site, route) }
   } by {
-    prove every made in 0..=route.size {
-      short.end_of(route[..made]) == long.end_of(route[..made])
-    } by {
-      same_end(short, long, route[..made])
-    }
+    prove every made in 0..=route.size { short.end_of(route[..made]) == long.end_of(route[..made]) }
   }
-}
-
-proof fn same_end(short: Launch, long: Launch, route: [Direction]) {
-  require identical(short.terrain, long.terrain), short.start == long.start
-  require short.bounces.is_prefix_of(long.bounces), route.size <= short.bounces.size
-
-  claim short.end_of(route) == long.end_of(route)
 }

@@ -14,6 +14,7 @@ spec fn lands_softly(launch: Launch, route: [Direction], face: Face) -> Bool {
     and is_home(launch.end_of(route), face)
 }
 
+// Each lander is stored with a route of that many hops that really brings it there.
 spec fn are_reached(launch: Launch, reached: Map<Lander, Route>, hops: Int) -> Bool {
   every lander, route in reached {
     survives(launch, route, hops) and launch.end_of(route) == lander
@@ -26,16 +27,19 @@ spec fn misses_no_lander(launch: Launch, reached: Map<Lander, Route>, hops: Int)
   }
 }
 
+// A route has been found to each face that one of these landers stands on with its legs down.
 spec fn are_recorded(reached: Map<Lander, Route>, found: Map<Face, Route>) -> Bool {
   every lander, _ in reached {
     if is_home(lander, lander.spot.face) { found.has(lander.spot.face) }
   }
 }
 
+// Each route that's been found is a soft landing, of at most that many hops.
 spec fn are_soft(launch: Launch, found: Map<Face, Route>, hops: Int) -> Bool {
   every face, route in found { route.size <= hops and lands_softly(launch, route, face) }
 }
 
+// No soft landing of at most that many hops has been missed, or beats the one that was found.
 spec fn are_shortest(launch: Launch, found: Map<Face, Route>, hops: Int) -> Bool {
   every face: Face, other: Route {
     if other.size <= hops and lands_softly(launch, other, face) {
