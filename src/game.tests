@@ -9,3 +9,37 @@ test "an ending after several hops fits in 80 columns" {
   var game = Game(2)
   expect game.obey(:hops([:east, :east, :east, :west])).lines().all(line => line.size < 80)
 }
+
+// Plays on in every way, and checks how each reply ends. `fewest` is the comet's shortest route.
+fn check_every_ending(game: Game, fewest: Int) {
+  for direction in Direction.all {
+    var next = copy game
+    reply = next.obey(:hops([direction]))
+    status = next.flight.status()
+    hops = next.flight.landings.size
+    is_in_sun = next.flight.lander().spot.face == next.puzzle.course.site
+    expect reply.contains("it can be done in {fewest} hops")
+    expect reply.contains("Which way?") == (status == :tumbling)
+    expect reply.contains("TOUCHDOWN!") == (status == :won)
+    expect reply.contains("No route is shorter!") == (status == :won and hops == fewest)
+    expect reply.contains("There's a shorter route") == (status == :won and hops > fewest)
+    expect reply.contains("CRUNCH!") == (status == :camera_broken)
+    expect reply.contains("rest in the sun") == (status == :out_of_bounces and is_in_sun)
+    expect reply.contains("rest in the shade") == (status == :out_of_bounces and not is_in_sun)
+    if status == :tumbling { check_every_ending(next, fewest) }
+  }
+}
+
+test "every flight on the first two comets is told how it stands" {
+  (number, fewest) = each((1, 2), (2, 3))
+  check_every_ending(Game(number), fewest)
+}
+
+test "a comet's route wins in the hops that its title says, and hops after that are counted" {
+  var game = Game(each(1..=12))
+  route = copy game.puzzle.route
+  reply = game.obey(:hops(route + [:north, :north, :east]))
+  expect reply.contains("it can be done in {game.flight.landings.size} hops")
+  expect reply.contains("No route is shorter!")
+  expect reply.ends_with("(The flight ended with 3 hops of that line left over.)")
+}

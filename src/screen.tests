@@ -39,6 +39,12 @@ test "the journey numbers each landing, and dots the squares between" {
     == ["0", ".", ".", "1", "@"]
 }
 
+test "flying over an earlier landing leaves its number on the map" {
+  marks = path_marks(flown(slab(top(1, 4), [], [3, 2, 2]), [:north, :south, :south]))
+  expect [top(1, 0), top(1, 1), top(1, 2), top(1, 3)].map(face => marks[face])
+    == ["0", "2", ".", "1"]
+}
+
 type Level = Int where 1 <= it <= 12
 
 test "the screen fits 80 columns and tells the truth" (level: Level, route: List<Direction>) {
@@ -119,6 +125,7 @@ fn check_forecast(flight: Flight) {
     bounces = flight.course.bounces[flight.landings.size..]
     expect lines[0].starts_with("NEXT HOP: {bounces[0]} square")
     expect lines[6].words().filter_map(word => word.to_int()) == bounces[1..]
+    expect (lines[6] == "This is your last bounce.") == (bounces.size == 1)
 
     ground = match mark_of(flight.course, after.lander().spot.face, ".") {
       "^" => "sharp ground"
