@@ -33,5 +33,6 @@
   dropped, and the game says so.
 - A face on the map has room for two marks. Sharp ground and the site always show, then the
   journey's latest number there, and then the next hop's letters.
+- Once a flight has ended, no panel shows a next hop, even if bounces are left.
 - The marks are colored only on a terminal, and not if NO_COLOR is set.
 - The end of the input ends the game, with exit code 0.
