@@ -1,4 +1,5 @@
 import ./comet { Direction, Spot }
+import ./puzzle { Puzzle }
 import ./space { Axis }
 
 // Up to half of the block is chipped away.
@@ -19,8 +20,7 @@ test "the map shows each face of a carved comet once" (seed: Int, span: Span, ch
 
 const drawing = ascii_set(` /\_`)
 
-test "a carved comet has one unbroken surface" (seed: Int, span: Span, chips: u8) {
-  comet = carved(seed, span, chips)
+fn check_every_face_is_reached(comet: Comet) {
   faces = comet.exposed_faces()
   var seen = Set.of([faces[0]]), waiting = copy faces[..1]
   while waiting.pop() is some(face) {
@@ -34,6 +34,15 @@ test "a carved comet has one unbroken surface" (seed: Int, span: Span, chips: u8
   }
 
   expect seen == Set.of(faces)
+}
+
+test "a carved comet has one unbroken surface" (seed: Int, span: Span, chips: u8) {
+  check_every_face_is_reached(carved(seed, span, chips))
+}
+
+// Random seeds seldom offer such a chip, but these comets' seeds do.
+test "no chip leaves a cube hanging by a corner, where no hop can reach it" {
+  check_every_face_is_reached(Puzzle(each(27597, 41032, 61272)).course.terrain.comet)
 }
 
 test "carving takes the chips that were asked for" {
