@@ -140,6 +140,27 @@ pub fn Comet.step(self, spot: Spot, direction: Direction) -> Spot {
   }
 }
 
+// Whether steps lead from any exposed face to every other. They don't if some cubes are adrift, or
+// touch the rest at a corner alone.
+pub fn Comet.has_one_surface(self) -> Bool {
+  faces = @exposed_faces()
+  first = faces.first() else return false
+  var reached = Set.of([first]), waiting: List<Face> = [first]
+  while waiting.pop() is some(face) {
+    for north in Axis.all {
+      if not north.is_square_to(face.up) { continue }
+
+      next = @step(Spot(face, north), :north).face
+      if not reached.has(next) {
+        reached.add(next)
+        waiting.push(next)
+      }
+    }
+  }
+
+  reached.size == faces.size
+}
+
 spec fn are_opposite(a: Direction, b: Direction) -> Bool {
   (a, b) is (:north, :south) | (:south, :north) | (:east, :west) | (:west, :east)
 }

@@ -69,3 +69,20 @@ test "where two cubes touch along an edge alone, the ground leads onto the other
 
   expect spot == start
 }
+
+test "two cubes have one surface if they share a side or an edge, but not a corner or nothing" {
+  (x, y, z) = (each(-2..=2), each(-2..=2), each(-2..=2))
+  comet = Comet { cubes: Set.of([Point { x: 0, y: 0, z: 0 }, Point { x, y, z }]) }
+  expect comet.has_one_surface() == (x * x + y * y + z * z <= 2)
+}
+
+test "a hollow comet has a second surface inside, until a shaft opens it" {
+  var comet = Comet.block(3, 3, 3)
+  _ = comet.cubes.swap_remove(Point { x: 1, y: 1, z: 1 })
+  expect not comet.has_one_surface()
+
+  _ = comet.cubes.swap_remove(Point { x: 1, y: 1, z: 2 })
+  expect comet.has_one_surface()
+}
+
+expect not Comet { cubes: Set() }.has_one_surface()

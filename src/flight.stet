@@ -14,7 +14,7 @@ pub fn Terrain.breaks_camera(self, lander: Lander) -> Bool {
 pub type Bounces = List<Bounce> where every i in 1..it.size { it[i] <= it[i - 1] }
 
 pub data Course { terrain: Terrain, start: Lander, site: Face, bounces: Bounces }
-  where terrain.comet.is_exposed(start.spot.face)
+  where terrain.comet.is_exposed(start.spot.face) and terrain.comet.has_one_surface()
 
 pub spec fn Course.launch(self) -> Launch {
   Launch { terrain: @terrain, start: @start, bounces: @bounces }

@@ -118,6 +118,7 @@ fn choose_site(
     route = safe.get(site) else continue
     if route.size < needed.size or terrain.sharp.has(site) { continue }
 
+    // allow(slow-guard): a comet has about 80 faces, and few sites get this far.
     course = Course { terrain, start, site, bounces: difficulty.bounces }
     spec short = Launch { terrain, start, bounces: needed }
     proof spare_bounces_change_nothing(short, course.launch())
