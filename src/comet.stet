@@ -146,7 +146,10 @@ pub fn Comet.has_one_surface(self) -> Bool {
   faces = @exposed_faces()
   first = faces.first() else return false
   var reached = Set.of([first]), waiting: List<Face> = [first]
-  while waiting.pop() is some(face) {
+
+  // Each face waits its turn just once, so they run out early only if some can't be reached.
+  for _ in 0..faces.size {
+    face = waiting.pop() else return false
     for north in Axis.all {
       if not north.is_square_to(face.up) { continue }
 
@@ -158,7 +161,7 @@ pub fn Comet.has_one_surface(self) -> Bool {
     }
   }
 
-  reached.size == faces.size
+  true
 }
 
 spec fn are_opposite(a: Direction, b: Direction) -> Bool {

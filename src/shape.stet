@@ -6,8 +6,8 @@ import ./globe
 // This many cubes lie along each edge of the block that a comet is carved from.
 pub type Span = Int where 2 <= it <= 4
 
-// Chips cubes off a block. It keeps a chip only if the map can still show every face, so it may
-// stop short of `chips`.
+// Chips cubes off a block. It keeps a chip only if the map can still show every face and hops can
+// still reach them all, so it may stop short of `chips`.
 pub fn carve(edit rng: random.Rng, span: Span, chips: Size) -> Comet {
   var comet = Comet.block(span, span, span), chipped = 0
   for _ in 0..20 * chips {
@@ -15,7 +15,11 @@ pub fn carve(edit rng: random.Rng, span: Span, chips: Size) -> Comet {
 
     face = rng.choice(comet.exposed_faces()) else panic("a comet has faces")
     _ = comet.cubes.swap_remove(face.cube)
-    if globe.shows_everything(comet) { chipped += 1 } else { comet.cubes.add(face.cube) }
+    if globe.shows_everything(comet) and comet.has_one_surface() {
+      chipped += 1
+    } else {
+      comet.cubes.add(face.cube)
+    }
   }
 
   comet
