@@ -19,6 +19,8 @@ fn check_every_ending(game: Game, fewest: Int) {
     hops = next.flight.landings.size
     is_in_sun = next.flight.lander().spot.face == next.puzzle.course.site
     expect reply.contains("it can be done in {fewest} hops")
+    letters = next.flight.landings.map(hop => hop.direction.name.first_bytes(1).upper_ascii())
+    expect reply.contains("\nYour hops: {letters.join(" ")}\n")
     expect reply.contains("Which way?") == (status == :tumbling)
     expect reply.contains("TOUCHDOWN!") == (status == :won)
     expect reply.contains("No route is shorter!") == (status == :won and hops == fewest)

@@ -51,6 +51,10 @@ test "any number gives a fair comet" (number: Number) {
   expect globe.shows_everything(course.terrain.comet)
 }
 
+test "the comets after number 10 are as hard as it is" (number: Number) {
+  if number > 10 { expect difficulty_of(number) == difficulty_of(10) }
+}
+
 expect Puzzle(12) == Puzzle(12)
 expect Puzzle(12).course != Puzzle(13).course
 

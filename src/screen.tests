@@ -145,6 +145,18 @@ fn check_forecast(flight: Flight) {
   }
 }
 
+fn check_six_sides(flight: Flight) {
+  lander = flight.lander()
+  up = lander.spot.face.up
+  north = lander.spot.north
+  east = north.cross(up)
+  in_reading_order = [north, east.opposite(), up, east, north.opposite(), up.opposite()]
+
+  words = six_sides(flight).join(" ").replace("|", " ").lower_ascii()
+  expect words.words().filter_map(word => Side.from_name(word))
+    == in_reading_order.map(way => lander.orientation.side_facing(way))
+}
+
 // What NOTES.md says that a face shows, with what matters most first.
 fn expected_marks(flight: Flight, face: Face, flown_over: Set<Face>) -> Text {
   stops = [flight.course.start.spot.face] + flight.landings.map(hop => hop.lander.spot.face)
@@ -183,6 +195,7 @@ fn check_map(flight: Flight) {
 
 fn check_screen(flight: Flight) {
   check_nearby_surface(flight)
+  check_six_sides(flight)
   check_forecast(flight)
   check_map(flight)
 
