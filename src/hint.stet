@@ -5,11 +5,14 @@ import ./search { Route, soft_landings }
 // Take back `undos` hops, and then fly `route`, which is empty if the flight is already won.
 pub data Hint { undos: Size, route: Route }
 
-// Takes back as few hops as it can. The flight's course has to be one that can be won.
+// Takes back as few hops as it can.
 pub fn for_flight(take flight: Flight) -> Hint {
+  proved require not flight.course.launch().is_lost(flight.course.site)
+
   spec flown = old flight
   spec site = flown.course.site
   spec hops = flown.landings.size
+  claim terminates
   claim result.undos <= hops
     and flown.launch_after(hops - result.undos).is_shortest_win(site, result.route)
   claim every fewer in 0..result.undos { flown.launch_after(hops - fewer).is_lost(site) }
@@ -21,9 +24,13 @@ pub fn for_flight(take flight: Flight) -> Hint {
 
     // A hop is only taken back once the search has found no way home from there.
     invariant every fewer in 0..undos { flown.launch_after(hops - fewer).is_lost(site) }
+    decreases flight.landings.size
 
     if way_home(flight) is some(route) { return Hint { undos, route } }
-    if not flight.undo() { panic("a puzzle can be won from its start") }
+
+    // The course can be won from its start, so there's always a hop to take back.
+    prove not flight.landings.is_empty()
+    _ = flight.undo()
     undos += 1
   }
 }
