@@ -5,11 +5,14 @@
 - **How far does a hop turn the lander?** It spins a quarter turn in space for each square that it
   flies, whatever the ground does beneath it. Rolling it over each edge like a die was rejected: a
   die that rolls around a corner only ever reaches orientations that flat ground gives too.
+  So a hop over ledges alone turns the lander in space, but leaves the same side on the ground.
 - **What does sharp ground do?** It ends the flight if a hop lands on it camera first. Any other
   side may land there, and flying over it is safe.
 - **Must the winning hop be the last one?** No. "Within the available bounces" is read as any hop.
 - **Where does a hop go if two cubes touch along an edge alone,** as on comet 10? Four faces meet
   there. The lander takes the other cube as a wall, and never slips through the crack between them.
+  About 3 in 10 of the large comets have such an edge, and 3 in 100 have cubes that hang by edges
+  alone. Carving could avoid them, but that would change comet 10 and many others.
 
 ## Rules that must always hold
 
@@ -20,6 +23,7 @@
 5. My bounces never grow longer, and I get no hop after the last one, a win or a broken camera.
 6. Going around a corner can turn my lander in a way that flat ground never could.
 7. The screen tells me the truth: no face is hidden, and a hop does what its forecast said.
+8. A comet's surface is in one piece: no cube is adrift, or hangs by a corner alone.
 
 ## Other rules that a player would notice
 
