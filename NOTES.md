@@ -2,17 +2,10 @@
 
 ## Open questions about the spec
 
-- **How far does a hop turn the lander?** It spins a quarter turn in space for each square that it
-  flies, whatever the ground does beneath it. Rolling it over each edge like a die was rejected: a
-  die that rolls around a corner only ever reaches orientations that flat ground gives too.
-  So a hop over ledges alone turns the lander in space, but leaves the same side on the ground.
-- **What does sharp ground do?** It ends the flight if a hop lands on it camera first. Any other
-  side may land there, and flying over it is safe.
-- **Must the winning hop be the last one?** No. "Within the available bounces" is read as any hop.
-- **Where does a hop go if two cubes touch along an edge alone,** as on comet 10? Four faces meet
-  there. The lander takes the other cube as a wall, and never slips through the crack between them.
-  About 3 in 10 of the large comets have such an edge, and 3 in 100 have cubes that hang by edges
-  alone. Carving could avoid them, but that would change comet 10 and many others.
+- **Does `B` hide a face's other marks on the map?** No. "Ahead of" is read as first in line for
+  the face's two places, so smooth ground can show `B0`, `B.` or `BW`.
+- **Is the `B` in the map's legend green?** No, and nor is the one in the BEACON line. "No other B"
+  is taken at its word, although the legend's `@`, `*` and `^` are colored.
 
 ## Rules that must always hold
 
@@ -24,19 +17,47 @@
 6. Going around a corner can turn my lander in a way that flat ground never could.
 7. The screen tells me the truth: no face is hidden, and a hop does what its forecast said.
 8. A comet's surface is in one piece: no cube is adrift, or hangs by a corner alone.
+9. If I reach every beacon from the start, I win in the fewest hops.
+10. Every beacon can be reached from where it was lit, without breaking my camera.
+11. Beacons never change where a hop lands, or how a flight ends.
 
 ## Other rules that a player would notice
 
+- The lander spins a quarter turn in space for each square that it flies, whatever the ground does.
+  So a hop over ledges alone leaves the same side on the ground.
+- Sharp ground ends the flight if a hop lands on it camera first. Any other side may land there, and
+  flying over it is safe.
+- Any hop may win, and not just the last.
+- Cubes may touch, or hang, by edges alone. A hop takes the other cube as a wall, and never slips
+  through the crack between them.
 - North is carried along the ground with the lander, so it isn't a fixed direction on the map.
 - A comet gives one more bounce than its shortest route needs. Two bounces in a row may be equal.
 - Neither the start nor the site is sharp, and they're never the same face.
 - Sharp ground always matters. On comet 1 it spoils a first hop, and on every other comet it spoils
   a route that would have won in no more hops than the shortest.
 - Undo and hints are free and unlimited, even after a flight has ended. Nothing is saved.
+- `undo 2` takes back that many hops, or all if there are fewer, however large the number is. With
+  a number below 1, it isn't a command.
 - A line with a mistyped word does nothing. Hops that are left on a line when the flight ends are
   dropped, and the game says so.
-- A face on the map has room for two marks. Sharp ground and the site always show, then the
-  journey's latest number there, and then the next hop's letters.
+- A face on the map has room for two marks. Sharp ground and the site always show, then `B`, then
+  the journey's latest number there, and then the next hop's letters.
 - Once a flight has ended, no panel shows a next hop, even if bounces are left.
 - The marks are colored only on a terminal, and not if NO_COLOR is set.
 - The end of the input ends the game, with exit code 0.
+- Beacons start off, unless `--beacons` is given. The setting lasts through undo, restart and other
+  comets.
+- A beacon is a face, a side down and a hop number. One is lit at the start, and stays until its hop
+  has been made, even if it's out of reach. Then the next is lit, if there's still a way home.
+- The beacon is the second landing, or the only one, of the first of the shortest ways home,
+  comparing hop by hop in the order north, east, south, west. Only the comet and the hops decide it.
+- A beacon is reached if its hop lands on its face with its side down, and the hops since it was lit
+  begin any of those shortest ways. With just the face and side, I'm "turned the wrong way".
+- From when no beacon could be lit, the game counts the hops back to where the last one was lit. A
+  hint may take back fewer.
+- The beacon's face is called "the sunny site" if it's that, or else "this face" while I'm on it.
+  Only otherwise is it called `B`, marked in green on the map and nearby, and in the map's legend.
+- A forecast that would reach the beacon ends in "beacon!", unless it ends in "home!".
+- Once a flight has ended, no beacon line or mark shows.
+- With beacons on, a hint leads to the beacon that's lit where its undos leave me, if that can be
+  reached from there.
