@@ -1,10 +1,11 @@
 // Reads what the player types.
 import ./comet { Direction }
+import ./flight { HopCount }
 import ./puzzle { Number }
 
 pub type Command =
   | hops(List<Direction>)
-  | undo
+  | undo(HopCount)
   | restart
   | hint
   | next
@@ -19,7 +20,8 @@ pub fn parse(line: [u8]) -> Command? {
   words = text.words().list()
   match words {
     [] | ["look"] => :look
-    ["u"] | ["undo"] => :undo
+    ["u"] | ["undo"] => :undo(1)
+    ["u", digits] | ["undo", digits] => :undo(try parse_count(digits))
     ["r"] | ["restart"] => :restart
     ["h"] | ["hint"] => :hint
     ["next"] => :next
@@ -33,6 +35,14 @@ pub fn parse(line: [u8]) -> Command? {
   }
 }
 
+// A number that's too large for an Int still means more hops than any flight has.
+fn parse_count(word: Str) -> HopCount? {
+  if word.to_int() is some(count) { return HopCount.of(count) }
+
+  digits = word.trim_prefix("+")
+  if digits != "" and digits.bytes.all(byte => byte.is_digit()) { Int.max_value() } else { none }
+}
+
 fn parse_direction(word: Str) -> Direction? {
   Direction.all.first_where(way => word == way.name or word == way.name.first_bytes(1))
 }
@@ -40,6 +50,15 @@ fn parse_direction(word: Str) -> Direction? {
 expect parse(" N east\ts  West ") == :hops([:north, :east, :south, :west])
 expect parse("comet 12") == :comet(12)
 expect parse("") == :look
+expect parse("undo") == :undo(1)
+expect parse("U 2") == :undo(2)
+expect parse("undo 99999999999999999999") == :undo(Int.max_value())
+
+test "undo takes one whole number, from 1 up" {
+  count =
+    each("0", "-1", "+", "1.5", "2 2", "2x", "-99999999999999999999", "000000000000000000000000")
+  expect parse("undo {count}") is none
+}
 
 test "a line that isn't a command is refused whole" {
   expect parse(each("n x", "new", "comet", "comet 0", "comet 99999999999999999999", "undo n"))

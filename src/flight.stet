@@ -100,13 +100,17 @@ pub fn Flight.hop(edit self, direction: Direction) -> Bool {
   true
 }
 
-// Takes back the last hop. Returns false if there wasn't one.
-pub fn Flight.undo(edit self) -> Bool {
+pub type HopCount = Int where it >= 1
+
+// Takes back that many hops, or all if there are fewer. Returns false if there were none.
+pub fn Flight.undo(edit self, count: HopCount = 1) -> Bool {
   claim result == (old @landings.size > 0)
   claim identical(@course, old @course)
-  claim @landings == (old @landings)[..max(old @landings.size - 1, 0)]
+  claim @landings == (old @landings)[..max(old @landings.size - count, 0)]
 
-  @landings.pop() is not none
+  if @landings.is_empty() { return false }
+  @landings.truncate(max(@landings.size - count, 0))
+  true
 }
 
 // Flies the route by the same rules as a player would.

@@ -30,6 +30,7 @@ const help = """
 
     n e s w    hop that way, or make several hops, as in: n n e
     undo (u)   take back a hop         restart (r)  take back all of them
+    undo 2     take back two hops
     next       go to the next comet    comet 7      go to any comet
     hint (h)   get a step closer       look         draw everything again
     help (?)   read this again         quit (q)     stop playing
@@ -52,7 +53,7 @@ pub fn Game.obey(edit self, order: Command) -> Text {
   claim if order is not (:next | :comet(_)) { identical(@puzzle, before.puzzle) }
   claim match order {
     :hops(directions) => has_flown(before.flight, @flight, directions)
-    :undo => @flight.landings == flown[..max(flown.size - 1, 0)]
+    :undo(count) => @flight.landings == flown[..max(flown.size - count, 0)]
     :restart => @flight.landings.is_empty()
     :next => if before.puzzle.number == Int.max_value() {
       identical(self, before)
@@ -65,7 +66,7 @@ pub fn Game.obey(edit self, order: Command) -> Text {
 
   match order {
     :hops(directions) => return @hop(directions)
-    :undo => if not @flight.undo() { return "There's no hop to take back." }
+    :undo(count) => if not @flight.undo(count) { return "There's no hop to take back." }
     :restart => @flight = Flight(@puzzle.course)
     :hint => return advice(hint.for_flight(copy @flight))
     :next => self = Game(@puzzle.number.checked_add(1) else return "This is the last comet.")

@@ -10,6 +10,12 @@ fn played(arguments: Str, input: Str) -> Text {
   run.stdout
 }
 
+// What a game prints in answer to the last of these lines.
+fn last_reply(arguments: Str, lines: [Str]) -> Text {
+  before = played(arguments, lines[..lines.size - 1].join("\n"))
+  "{played(arguments, lines.join("\n"))[before.size..]}"
+}
+
 test "the first comet can be won, and leads to the second" with scenarios {
   with_game(() => {
     printed = played("", "e\nw\nnext\n")
@@ -46,6 +52,17 @@ test "undo, restart and a mistyped line all leave the first screen" with scenari
     }
 
     expect played("", "undo\n").ends_with("There's no hop to take back.\n")
+  })
+}
+
+test "undo takes back several hops, or all if there are fewer" with scenarios {
+  with_game(() => {
+    expect last_reply("--comet 10", ["n w n", "u 2"]) == last_reply("--comet 10", ["n"])
+    expect last_reply("--comet 10", ["n", "undo 0"]).starts_with("That isn't a command.")
+    expect last_reply("--comet 10", ["n", "undo 0", "look"]) == last_reply("--comet 10", ["n"])
+    expect last_reply("--comet 10", ["n w n", "u 2", "undo 9"]) == Game(10).view() + "\n"
+    expect last_reply("--comet 10", ["n", "undo 9", "undo 2"]) == "There's no hop to take back.\n"
+    expect last_reply("", ["e w", "undo 2"]) == Game(1).view() + "\n"
   })
 }
 
