@@ -26,26 +26,11 @@ pub fn for_flight(take flight: Flight) -> Hint {
     invariant every fewer in 0..undos { flown.launch_after(hops - fewer).is_lost(site) }
     decreases flight.landings.size
 
-    if way_home(flight) is some(route) { return Hint { undos, route } }
+    if search.way_home(flight) is some(route) { return Hint { undos, route } }
 
     // The course can be won from its start, so there's always a hop to take back.
     prove not flight.landings.is_empty()
     _ = flight.undo()
     undos += 1
-  }
-}
-
-fn way_home(flight: Flight) -> Route? {
-  spec launch = flight.launch_after(flight.landings.size)
-  claim match result {
-    some(route) => launch.is_shortest_win(flight.course.site, route)
-    none => launch.is_lost(flight.course.site)
-  }
-
-  match flight.status() {
-    :won => Route()
-    :camera_broken | :out_of_bounces => none
-    :tumbling => soft_landings(flight.course.terrain, flight.lander(), flight.bounces_left())
-      .swap_remove(flight.course.site)
   }
 }

@@ -1,6 +1,6 @@
-// A course that's small enough to work out by hand, for several modules' tests.
-import ./comet { Comet, Face, Spot }
-import ./flight { Bounces, Course, Terrain }
+// A course that's small enough to work out by hand, and a slow search, for several modules' tests.
+import ./comet { Comet, Direction, Face, Spot }
+import ./flight { Bounces, Course, Flight, Terrain }
 import ./lander { Lander }
 import ./orientation { Orientation }
 import ./space { Point }
@@ -16,4 +16,19 @@ pub fn slab(site: Face, sharp: [Face], bounces: Bounces) -> Course {
     site,
     bounces,
   }
+}
+
+// Plays every way of going on, in the order north, east, south, west, and keeps the shortest wins.
+pub fn shortest_ways(flight: Flight) -> List<List<Direction>> {
+  if flight.status() == :won { return [[]] }
+
+  var ways = List<List<Direction>>()
+  for direction in [Direction.north, :east, :south, :west] {
+    var next = copy flight
+    if not next.hop(direction) { continue }
+    for rest in shortest_ways(next) { ways.push([direction] + rest) }
+  }
+
+  fewest = ways.map(way => way.size).min()
+  ways.filter(way => way.size == fewest)
 }

@@ -72,3 +72,20 @@ pub fn soft_landings(terrain: Terrain, start: Lander, bounces: [Bounce]) -> Map<
   proof shortest_soft_landings_win(launch, found)
   found
 }
+
+// Of the shortest ways home, this is the first, comparing hop by hop in the order north, east,
+// south, west. That comes from the search trying its routes in that order.
+pub fn way_home(flight: flight.Flight) -> Route? {
+  spec launch = flight.launch_after(flight.landings.size)
+  claim match result {
+    some(route) => launch.is_shortest_win(flight.course.site, route)
+    none => launch.is_lost(flight.course.site)
+  }
+
+  match flight.status() {
+    :won => Route()
+    :camera_broken | :out_of_bounces => none
+    :tumbling => soft_landings(flight.course.terrain, flight.lander(), flight.bounces_left())
+      .swap_remove(flight.course.site)
+  }
+}

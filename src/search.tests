@@ -1,5 +1,6 @@
 import ./flight { Flight }
-import ./samples { slab, top }
+import ./puzzle { Puzzle }
+import ./samples { shortest_ways, slab, top }
 
 // The slow way: plays every route, and returns the fewest hops that win.
 fn fewest_hops(flight: Flight) -> Int? {
@@ -35,4 +36,13 @@ test "the search won't go by way of a broken camera" {
 
   sharp = slab(top(1, 4), [top(1, 1)], [1, 1, 1, 1])
   expect not soft_landings(sharp.terrain, sharp.start, sharp.bounces).has(top(1, 4))
+}
+
+test "of the shortest ways home, the search gives the first in the order of the compass" {
+  var flight = Flight(Puzzle(each(1..=20)).course)
+  while flight.status() == :tumbling {
+    first = shortest_ways(flight)[0]
+    expect way_home(flight) == first
+    expect flight.hop(first[0])
+  }
 }
