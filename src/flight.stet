@@ -113,6 +113,14 @@ pub fn Flight.undo(edit self, count: HopCount = 1) -> Bool {
   true
 }
 
+// The flight as it stood after its first `made` hops.
+pub fn Flight.rewound_to(self, made: Size) -> Flight {
+  require made <= @landings.size
+  claim identical(result.course, @course) and result.landings == @landings[..made]
+
+  Flight { course: @course, landings: copy @landings[..made] }
+}
+
 // Flies the route by the same rules as a player would.
 pub fn Course.is_won_by(self, route: [Direction]) -> Bool {
   claim result == @launch().wins(@site, route)

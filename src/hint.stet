@@ -1,6 +1,6 @@
 // Finds the way home from wherever the player has got to.
 import ./flight { Flight }
-import ./search { Route, soft_landings }
+import ./search { Route, way_home }
 
 // Take back `undos` hops, and then fly `route`, which is empty if the flight is already won.
 pub data Hint { undos: Size, route: Route }
@@ -26,7 +26,7 @@ pub fn for_flight(take flight: Flight) -> Hint {
     invariant every fewer in 0..undos { flown.launch_after(hops - fewer).is_lost(site) }
     decreases flight.landings.size
 
-    if search.way_home(flight) is some(route) { return Hint { undos, route } }
+    if way_home(flight) is some(route) { return Hint { undos, route } }
 
     // The course can be won from its start, so there's always a hop to take back.
     prove not flight.landings.is_empty()

@@ -2,7 +2,7 @@
 part search_proof
 
 import ./comet { Direction, Face }
-import ./flight { Terrain }
+import ./flight { Flight, Terrain }
 import ./lander { Bounce, Lander }
 import ./rules { Launch, is_crashed, is_home }
 
@@ -75,7 +75,7 @@ pub fn soft_landings(terrain: Terrain, start: Lander, bounces: [Bounce]) -> Map<
 
 // Of the shortest ways home, this is the first, comparing hop by hop in the order north, east,
 // south, west. That comes from the search trying its routes in that order.
-pub fn way_home(flight: flight.Flight) -> Route? {
+pub fn way_home(flight: Flight) -> Route? {
   spec launch = flight.launch_after(flight.landings.size)
   claim match result {
     some(route) => launch.is_shortest_win(flight.course.site, route)
