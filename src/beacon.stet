@@ -29,10 +29,12 @@ pub fn trail(flight: Flight) -> List<Beacon> {
   beacons
 }
 
-// The beacon whose hop is still to come, if there is one.
+// A beacon stays until its hop has been made, even if it's out of reach.
+pub fn Beacon.is_current(self, flight: Flight) -> Bool { @lit_at <= flight.landings.size < @hop }
+
 pub fn current(flight: Flight) -> Beacon? {
   latest = try trail(flight).last()
-  if latest.hop > flight.landings.size { latest } else { none }
+  if latest.is_current(flight) { latest } else { none }
 }
 
 // Returns none if the lander is home, or has no way there.

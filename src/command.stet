@@ -7,6 +7,7 @@ pub type Command =
   | hops(List<Direction>)
   | undo(HopCount)
   | restart
+  | beacons
   | hint
   | next
   | comet(Number)
@@ -23,6 +24,7 @@ pub fn parse(line: [u8]) -> Command? {
     ["u"] | ["undo"] => :undo(1)
     ["u", digits] | ["undo", digits] => :undo(try parse_count(digits))
     ["r"] | ["restart"] => :restart
+    ["b"] | ["beacons"] => :beacons
     ["h"] | ["hint"] => :hint
     ["next"] => :next
     ["comet", digits] => :comet(try Number.of(try digits.to_int()))

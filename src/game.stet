@@ -1,4 +1,5 @@
 // Carries out the player's commands, and says what came of each.
+import ./beacon
 import ./comet { Direction }
 import ./command { Command }
 import ./flight { Flight }
@@ -28,22 +29,27 @@ const help = """
   On the map, a hop runs across each face to its opposite edge. If it leaves
   one picture, it enters the other at the mirror image of that place.
 
+  Beacons are goals on a shortest way home, two hops off at most. Each asks
+  you to land a certain hop on its face (B) with a certain side down, turned
+  so that you can go on that way. Reach them all to win in the fewest hops.
+
     n e s w    hop that way, or make several hops, as in: n n e
     undo (u)   take back a hop         restart (r)  take back all of them
-    undo 2     take back two hops
+    undo 2     take back two hops      beacons (b)  turn beacons on or off
     next       go to the next comet    comet 7      go to any comet
     hint (h)   get a step closer       look         draw everything again
     help (?)   read this again         quit (q)     stop playing
   """
 
-pub type Game { puzzle: Puzzle, flight: Flight }
+pub type Game { puzzle: Puzzle, flight: Flight, has_beacons: Bool }
   claim identical(@flight.course, @puzzle.course)
 
-pub fn Game.new(number: Number) -> Game {
+pub fn Game.new(number: Number, has_beacons: Bool = false) -> Game {
   claim result.puzzle.number == number and result.flight.landings.is_empty()
+  claim result.has_beacons == has_beacons
 
   puzzle = Puzzle(number)
-  Game { flight: Flight(puzzle.course), puzzle }
+  Game { flight: Flight(puzzle.course), puzzle, has_beacons }
 }
 
 // Returns what to print.
@@ -51,10 +57,12 @@ pub fn Game.obey(edit self, order: Command) -> Text {
   spec before = old self
   spec flown = before.flight.landings
   claim if order is not (:next | :comet(_)) { identical(@puzzle, before.puzzle) }
+  claim @has_beacons == (before.has_beacons != (order is :beacons))
   claim match order {
     :hops(directions) => has_flown(before.flight, @flight, directions)
     :undo(count) => @flight.landings == flown[..max(flown.size - count, 0)]
     :restart => @flight.landings.is_empty()
+    :beacons => identical(@flight, before.flight)
     :next => if before.puzzle.number == Int.max_value() {
       identical(self, before)
     } else {
@@ -68,9 +76,13 @@ pub fn Game.obey(edit self, order: Command) -> Text {
     :hops(directions) => return @hop(directions)
     :undo(count) => if not @flight.undo(count) { return "There's no hop to take back." }
     :restart => @flight = Flight(@puzzle.course)
+    :beacons => @has_beacons = not @has_beacons
     :hint => return advice(hint.for_flight(copy @flight))
-    :next => self = Game(@puzzle.number.checked_add(1) else return "This is the last comet.")
-    :comet(number) => self = Game(number)
+    :next => {
+      number = @puzzle.number.checked_add(1) else return "This is the last comet."
+      self = Game(number, @has_beacons)
+    }
+    :comet(number) => self = Game(number, @has_beacons)
     :look => {}
     :help => return help
     :quit => return "Goodbye."
@@ -92,6 +104,7 @@ spec fn has_flown(before: Flight, after: Flight, directions: [Direction]) -> Boo
 
 fn Game.hop(edit self, directions: [Direction]) -> Text {
   claim identical(@puzzle, old @puzzle) and has_flown(old @flight, @flight, directions)
+  claim @has_beacons == old @has_beacons
 
   for made, direction in directions {
     invariant @flight.landings.size == (old @flight).landings.size + made
@@ -126,13 +139,34 @@ pub fn Game.view(self) -> Text {
   flown = @flight.landings.map(landing => screen.letter(landing.direction))
   if not flown.is_empty() { lines.push("Your hops: {flown.join(" ")}") }
 
+  if @has_beacons { lines.append(beacon_lines(@flight)) }
   lines.push(@prompt())
   lines.join("\n")
 }
 
+fn beacon_lines(flight: Flight) -> List<Text> {
+  if flight.status() != :tumbling { return [] }
+
+  trail = beacon.trail(flight)
+  verdicts = trail.filter_map(lit => lit.verdict(flight)).map(verdict => "{announcement(verdict)}")
+  latest = trail.last() else panic("every comet has a way home from its start")
+  if not latest.is_current(flight) {
+    undos = flight.landings.size - latest.lit_at
+    return verdicts + ["NO BEACON: there's no way home from here. Type undo {undos}."]
+  }
+
+  verdicts + ["BEACON: {screen.goal(flight, latest)}."]
+}
+
+table announcement(verdict: beacon.Verdict) -> Str {
+  :reached      => "Beacon reached!"
+  :missed       => "Beacon missed."
+  :turned_wrong => "Beacon missed: right place, but turned the wrong way."
+}
+
 fn Game.prompt(self) -> Text {
   match @flight.status() {
-    :tumbling => "Which way? (n, e, s, w, undo, hint, help or quit)"
+    :tumbling => "Which way? (n, e, s, w, undo, beacons, hint, help or quit)"
     :won => {
       is_shortest = @flight.landings.size == @puzzle.route.size
       praise = if is_shortest { "No route is shorter!" } else { "There's a shorter route, too." }

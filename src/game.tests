@@ -1,5 +1,8 @@
-test "no commands crash the game or overflow 80 columns" (orders: List<Command>) {
-  var game = Game(1)
+test "no commands crash the game or overflow 80 columns" (
+  orders: List<Command>,
+  has_beacons: Bool,
+) {
+  var game = Game(1, has_beacons)
   for order in orders.first_items(12) {
     expect game.obey(order).lines().all(line => line.size < 80)
   }
@@ -44,4 +47,21 @@ test "a comet's route wins in the hops that its title says, and hops after that 
   expect reply.contains("it can be done in {game.flight.landings.size} hops")
   expect reply.contains("No route is shorter!")
   expect reply.ends_with("(The flight ended with 3 hops of that line left over.)")
+}
+
+// Plays on in every way, in one game with beacons and one without.
+fn check_same_flights(lit: Game, unlit: Game) {
+  for direction in Direction.all {
+    var on = copy lit, off = copy unlit
+    (shown, plain) = (on.obey(:hops([direction])), off.obey(:hops([direction])))
+    expect on.flight == off.flight
+    expect shown.lines().all(line => line.size < 80)
+    expect (shown == plain) == (on.flight.status() != :tumbling)
+    if on.flight.status() == :tumbling { check_same_flights(on, off) }
+  }
+}
+
+test "beacons change no flight, and show only until it ends" {
+  number = each(1..=3)
+  check_same_flights(Game(number, has_beacons: true), Game(number))
 }

@@ -10,13 +10,14 @@ import ./puzzle
 // Bounce a lander around a comet, and reach the sunny site with its legs down.
 data Options {
   comet: puzzle.Number = 1,  // the comet to start on
+  beacons: Bool,             // start with beacons on
 }
 
 Options is cli.Cli { comet as "--comet N" }
 
 fn main() -> u8 {
   options = cli.read<Options>("land") catch e { return cli.report(e) }
-  play(Game(options.comet)) catch e { return io.report(1, "land: {e}") }
+  play(Game(options.comet, options.beacons)) catch e { return io.report(1, "land: {e}") }
   0
 }
 

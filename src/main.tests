@@ -126,6 +126,87 @@ test "a win by a longer route, and the site without the legs, are told apart" wi
   })
 }
 
+const prompt = "Which way? (n, e, s, w, undo, beacons, hint, help or quit)"
+
+// The lines between the list of hops and the prompt, in a game that starts with beacons on.
+fn beacon_lines(comet: Int, input: [Str]) -> List<Text> {
+  reply = last_reply("--comet {comet} --beacons", input)
+  lines = reply.lines()
+  expect lines.last() == prompt
+
+  above = lines.find_last_where(line => line == "" or line.starts_with("Your hops:"))
+    else panic("a blank line follows the panels")
+  lines[above + 1..lines.size - 1].map(line => "{line}")
+}
+
+fn no_beacon(undos: Int) -> Text {
+  "NO BEACON: there's no way home from here. Type undo {undos}."
+}
+
+test "beacons lead home on comet 10, by either of two ways" with scenarios {
+  with_game(() => {
+    for input in ["look", "n"] {
+      expect beacon_lines(10, [input]) == ["BEACON: land hop 2 on B with antenna down."]
+    }
+
+    expect beacon_lines(10, ["n", "w"])
+      == ["Beacon reached!", "BEACON: land hop 4 on B with battery down."]
+    for input in ["n w n e", "n w s e"] {
+      expect beacon_lines(10, [input])
+        == ["Beacon reached!", "BEACON: land hop 6 on the sunny site with LEGS down."]
+    }
+
+    expect last_reply("--comet 10 --beacons", ["n w n e w n"])
+      == last_reply("--comet 10", ["n w n e w n"])
+  })
+}
+
+test "with no way home, the game counts the hops back to the last beacon's lighting"
+    with scenarios {
+  with_game(() => {
+    expect beacon_lines(10, ["n e"]) == ["Beacon missed.", no_beacon(2)]
+    expect beacon_lines(10, ["n e", "n"]) == [no_beacon(3)]
+    expect last_reply("--comet 10 --beacons", ["n e n", "undo 3"])
+      == last_reply("--comet 10 --beacons", ["look"])
+  })
+}
+
+test "beacons can be turned on and off in the middle of a flight" with scenarios {
+  with_game(() => {
+    expect beacon_lines(10, ["e s"])
+      == ["Beacon missed.", "BEACON: land hop 4 on B with antenna down."]
+    expect last_reply("--comet 10", ["e s", "b"]) == last_reply("--comet 10 --beacons", ["e s"])
+    expect last_reply("--comet 10", ["e s", "beacons", "b"]) == last_reply("--comet 10", ["e s"])
+  })
+}
+
+test "the right face and side miss a beacon if the lander is turned the wrong way" with scenarios {
+  with_game(() => {
+    expect beacon_lines(3, ["w w"])
+      == ["Beacon missed: right place, but turned the wrong way.", no_beacon(2)]
+    expect beacon_lines(3, ["w w", "undo", "s"])
+      == ["Beacon reached!", "BEACON: land hop 3 on the sunny site with LEGS down."]
+  })
+}
+
+test "beacons stay on for other comets, and may be on this face or the site" with scenarios {
+  with_game(() => {
+    expect beacon_lines(10, ["next"]) == ["BEACON: land hop 2 on this face with battery down."]
+    expect beacon_lines(10, ["next", "s"]) == ["BEACON: land hop 2 on B with battery down."]
+    expect beacon_lines(10, ["next", "comet 69"])
+      == ["BEACON: land hop 2 on the sunny site with battery down."]
+    expect beacon_lines(10, ["n w", "restart"]) == beacon_lines(10, ["look"])
+  })
+}
+
+test "after a miss, the next beacon can use the spare bounce" with scenarios {
+  with_game(() => {
+    expect beacon_lines(2, ["e s s"])
+      == ["Beacon missed.", "BEACON: land hop 4 on the sunny site with LEGS down."]
+    expect last_reply("--comet 2 --beacons", ["e s s", "e"]).contains("There's a shorter route")
+  })
+}
+
 const comet5_after_a_hop: [u8] = embed "../test/comet5.out"
 
 // This also fails if a change to the generator gives players a different comet 5.

@@ -1,4 +1,5 @@
 // Lays out what the player sees after each move.
+import ./beacon { Beacon }
 import ./canvas { Canvas }
 import ./comet { Direction, Face }
 import ./flight { Course, Flight }
@@ -42,6 +43,23 @@ fn ground_at(course: Course, face: Face) -> Ground {
   } else {
     :smooth
   }
+}
+
+// Only a face with no better name is marked as the beacon's.
+table BeaconPlace | phrase: Str {
+  site            | "the sunny site"
+  here            | "this face"
+  marked          | "B"
+}
+
+fn place_of(flight: Flight, lit: Beacon) -> BeaconPlace {
+  if lit.face == flight.course.site { return :site }
+  if lit.face == flight.lander().spot.face { :here } else { :marked }
+}
+
+// What the beacon asks the player to do.
+pub fn goal(flight: Flight, lit: Beacon) -> Text {
+  "land hop {lit.hop} on {place_of(flight, lit).phrase} with {side_name(lit.side)} down"
 }
 
 fn journey_map(flight: Flight) -> List<Text> {

@@ -32,4 +32,4 @@ NEARBY SURFACE, north up         THE LANDER from above, north up
   | --- ledge   # ### wall       Bounces after that: 2 1 1
 
 Your hops: S
-Which way? (n, e, s, w, undo, hint, help or quit)
+Which way? (n, e, s, w, undo, beacons, hint, help or quit)
