@@ -133,20 +133,19 @@ fn advice(tip: hint.Hint) -> Text {
 pub fn Game.view(self) -> Text {
   title = "=== COMET {@puzzle.number}: it can be done in {@puzzle.route.size} hops "
   var lines: List<Text> = ["", title.pad_end(76, '=')]
-  lines.append(screen.draw(@flight))
+  shows_beacons = @has_beacons and @flight.status() == :tumbling
+  lines.append(screen.draw(@flight, if shows_beacons { beacon.current(@flight) } else { none }))
   lines.push("")
 
   flown = @flight.landings.map(landing => screen.letter(landing.direction))
   if not flown.is_empty() { lines.push("Your hops: {flown.join(" ")}") }
 
-  if @has_beacons { lines.append(beacon_lines(@flight)) }
+  if shows_beacons { lines.append(beacon_lines(@flight)) }
   lines.push(@prompt())
   lines.join("\n")
 }
 
 fn beacon_lines(flight: Flight) -> List<Text> {
-  if flight.status() != :tumbling { return [] }
-
   trail = beacon.trail(flight)
   verdicts = trail.filter_map(lit => lit.verdict(flight)).map(verdict => "{announcement(verdict)}")
   latest = trail.last() else panic("every comet has a way home from its start")

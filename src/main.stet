@@ -39,5 +39,5 @@ fn play(take current: Game) {
 
 fn show(text: Str) {
   has_color = terminal.palette(:output) is not (:plain | :no_color)
-  if has_color { Console.print(paint.in_color(text)) } else { Console.print(text) }
+  Console.print(if has_color { paint.in_color(text) } else { paint.spell_marks(text) })
 }

@@ -207,6 +207,57 @@ test "after a miss, the next beacon can use the spare bounce" with scenarios {
   })
 }
 
+// The letters of the forecasts that end that way.
+fn forecasts_ending(reply: Str, ending: Str) -> Text {
+  reply.lines().filter(line => line.ends_with(ending)).map(line => line[35..36]).join("")
+}
+
+test "the beacon is marked on the map, nearby and in the forecast" with scenarios {
+  with_game(() => {
+    first = last_reply("--comet 10 --beacons", ["look"])
+    expect first.count("B^") == 1 and first.contains(`/___/        \/B^\/`)
+
+    second = last_reply("--comet 10 --beacons", ["n"])
+    expect second.contains("\n [B]| .   .   @^")
+    expect forecasts_ending(second, " - beacon!") == "W"
+  })
+}
+
+test "a forecast promises no beacon to a lander that's turned wrong, or home" with scenarios {
+  with_game(() => {
+    turning = last_reply("--comet 3 --beacons", ["w"])
+    expect turning.count("[B]") == 2 and turning.contains("W  anchor down")
+    expect forecasts_ending(turning, " - beacon!") == "S"
+
+    landing = last_reply("--comet 2 --beacons", ["e s s"])
+    expect forecasts_ending(landing, " - home!") == "E" and not landing.contains("beacon!")
+  })
+}
+
+test "a beacon on this face or the site has no mark" with scenarios {
+  with_game(() => {
+    for comet in [11, 69] {
+      lit = last_reply("--comet {comet} --beacons", ["look"])
+      unlit = last_reply("--comet {comet}", ["look"])
+      expect lit.lines().filter(line => not line.starts_with("BEACON:")) == unlit.lines()
+    }
+  })
+}
+
+test "on a terminal the beacon's marks are green, and no other B is" with scenarios {
+  with_game(() => {
+    process = start_command("--comet 10 --beacons", has_terminal: true)
+    process.type_text("n\nhelp\nquit\n")
+    expect process.wait_for_exit(1m) == 0
+
+    // Both screens have one on the map, and the second has one nearby.
+    printed = process.terminal_output().utf8_lossy()
+    expect printed.count("\u{1b}[32m") == 3
+    expect printed.count("\u{1b}[32mB\u{1b}[0m\u{1b}[31m^") == 2
+    expect printed.count("[\u{1b}[32mB\u{1b}[0m]") == 1
+  })
+}
+
 const comet5_after_a_hop: [u8] = embed "../test/comet5.out"
 
 // This also fails if a change to the generator gives players a different comet 5.

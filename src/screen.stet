@@ -6,25 +6,31 @@ import ./flight { Course, Flight }
 import ./globe
 import ./nearby
 import ./orientation { Side }
+import ./paint { beacon_mark }
 
 const panel_column = 33
 
-pub fn draw(flight: Flight) -> List<Text> {
+pub fn draw(flight: Flight, lit: Beacon? = none) -> List<Text> {
+  marked = marked_face(flight, lit)
   var canvas = Canvas()
   canvas.write(0, 0, "MAP OF THE JOURNEY, from two sides that join along their outlines")
-  canvas.write_lines(2, 1, journey_map(flight))
+  canvas.write_lines(2, 1, journey_map(flight, marked))
 
   top = canvas.lines().size + 1
-  canvas.write(
-    0,
-    top - 1,
-    "  @ you   * sunny site   ^ sharp   0 1 2 . your path   N E S W next hop",
-  )
+  canvas.write(2, top - 1, legend(marked is not none))
   canvas.write(0, top + 1, "NEARBY SURFACE, north up")
-  canvas.write_lines(1, top + 2, nearby_surface(flight))
+  canvas.write_lines(1, top + 2, nearby_surface(flight, marked))
   canvas.write(2, top + 15, "| --- ledge   # ### wall")
-  canvas.write_lines(panel_column, top + 1, six_sides(flight) + [""] + next_hop(flight))
+  canvas.write_lines(panel_column, top + 1, six_sides(flight) + [""] + next_hop(flight, lit))
   canvas.lines()
+}
+
+// The entries close up to make room for the beacon's.
+fn legend(has_beacon: Bool) -> Text {
+  entries: List<Text> = [
+    "@ you", "* sunny site", "^ sharp", "0 1 2 . your path", "N E S W next hop",
+  ]
+  if has_beacon { (entries + ["B beacon"]).join("  ") } else { entries.join("   ") }
 }
 
 pub fn letter(direction: Direction) -> Text { direction.name.first_bytes(1).upper_ascii() }
@@ -57,18 +63,23 @@ fn place_of(flight: Flight, lit: Beacon) -> BeaconPlace {
   if lit.face == flight.lander().spot.face { :here } else { :marked }
 }
 
+fn marked_face(flight: Flight, lit: Beacon?) -> Face? {
+  if place_of(flight, try lit) == :marked { lit?.face } else { none }
+}
+
 // What the beacon asks the player to do.
 pub fn goal(flight: Flight, lit: Beacon) -> Text {
   "land hop {lit.hop} on {place_of(flight, lit).phrase} with {side_name(lit.side)} down"
 }
 
-fn journey_map(flight: Flight) -> List<Text> {
+fn journey_map(flight: Flight, marked: Face? = none) -> List<Text> {
   path = path_marks(flight)
   globe.draw(flight.course.terrain.comet, face => {
     hops =
       Direction.all.filter(way => flight.forecast(way)?.spot.face == face).map(way => letter(way))
     step = path.get(face) else ""
-    marks = if step == "." and not hops.is_empty() { hops.join("") } else { step + hops.join("") }
+    journey = if step == "." and not hops.is_empty() { hops.join("") } else { step + hops.join("") }
+    marks = if face == marked { "{beacon_mark}{journey}" } else { journey }
     ground = ground_at(flight.course, face)
     if marks == "" and ground == :sunny { return "**" }
     "{marks.first_bytes(2 - ground.map_mark.size)}{ground.map_mark}".pad_start(2)
@@ -93,13 +104,21 @@ fn path_marks(flight: Flight) -> Map<Face, Text> {
   marks
 }
 
-fn nearby_surface(flight: Flight) -> List<Text> {
+fn nearby_surface(flight: Flight, marked: Face? = none) -> List<Text> {
   bounce = if flight.status() == :tumbling { flight.bounces_left().first() } else { none }
   nearby.draw(flight.course.terrain.comet, flight.lander().spot, (face, east, south) => {
     ground = ground_at(flight.course, face)
     if east == 0 and south == 0 { return " @{ground.map_mark}".pad_end(3) }
 
     is_landing = east * south == 0 and bounce == (east + south).abs()
+    if face == marked {
+      return if is_landing {
+        "[{beacon_mark}]"
+      } else {
+        " {beacon_mark}{ground.map_mark}".pad_end(3)
+      }
+    }
+
     if is_landing { "[{ground.nearby_mark}]" } else { " {ground.nearby_mark} " }
   })
 }
@@ -131,13 +150,13 @@ fn six_sides(flight: Flight) -> List<Text> {
   ]
 }
 
-fn next_hop(flight: Flight) -> List<Text> {
+fn next_hop(flight: Flight, lit: Beacon? = none) -> List<Text> {
   if flight.status() != :tumbling { return [] }
 
   left = flight.bounces_left()
   var lines: List<Text> = ["NEXT HOP: {left[0].with_noun("square", "squares")}"]
   for direction in Direction.all {
-    lines.push("  {letter(direction)}  {forecast(copy flight, direction)}")
+    lines.push("  {letter(direction)}  {forecast(copy flight, direction, lit)}")
   }
 
   later = left[1..].map(bounce => "{bounce}").join(" ")
@@ -146,7 +165,7 @@ fn next_hop(flight: Flight) -> List<Text> {
 }
 
 // Tries the hop on a copy of the flight, so that it can't differ from the real one.
-fn forecast(take flight: Flight, direction: Direction) -> Text {
+fn forecast(take flight: Flight, direction: Direction, lit: Beacon?) -> Text {
   if not flight.hop(direction) { panic("only a flight that's under way has a forecast") }
 
   lander = flight.lander()
@@ -154,6 +173,7 @@ fn forecast(take flight: Flight, direction: Direction) -> Text {
   outcome = match flight.status() {
     :won => " - home!"
     :camera_broken => " - crash!"
+    :tumbling if lit?.verdict(flight) == :reached => " - beacon!"
     :tumbling | :out_of_bounces => ""
   }
 

@@ -1,4 +1,4 @@
-import ./puzzle { Puzzle }
+import ./puzzle { Number, Puzzle }
 import ./samples { slab, top }
 
 fn flown(course: Course, route: [Direction]) -> Flight {
@@ -87,9 +87,9 @@ table compass(direction: Direction) -> (Str, Int, Int) {
   :west  => ("W", -1, 0)
 }
 
-fn check_nearby_surface(flight: Flight) {
+fn check_nearby_surface(flight: Flight, marked: Face?) {
   course = flight.course
-  lines = nearby_surface(flight)
+  lines = nearby_surface(flight, marked)
   here = flight.lander().spot
   expect text_at(lines, 12, 6, 3) == " @{mark_of(course, here.face, " ")}"
   expect lines.join("").count("[") == if flight.status() == :tumbling { 4 } else { 0 }
@@ -107,15 +107,29 @@ fn check_nearby_surface(flight: Flight) {
       }
 
       spot = course.terrain.comet.step(spot, direction)
-      mark = mark_of(course, spot.face, ".")
+      mark = if spot.face == marked { "{beacon_mark}" } else { mark_of(course, spot.face, ".") }
+      beside = if spot.face == marked { mark_of(course, spot.face, " ") } else { " " }
       expect text_at(lines, 12 + 4 * east * squares, 6 + 2 * south * squares, 3)
-        == if landing == spot { "[{mark}]" } else { " {mark} " }
+        == if landing == spot { "[{mark}]" } else { " {mark}{beside}" }
+    }
+  }
+
+  // The beacon is marked off the four arms too, and on no other face.
+  expected = nearby.draw(course.terrain.comet, here, (face, _, _) => if face == marked {
+    " B "
+  } else {
+    " . "
+  })
+
+  for row, line in expected {
+    for column in 0..28 {
+      expect (text_at(lines, column, row, 1) == "{beacon_mark}") == (line.get(column) == 'B')
     }
   }
 }
 
-fn check_forecast(flight: Flight) {
-  lines = next_hop(flight)
+fn check_forecast(flight: Flight, lit: Beacon?) {
+  lines = next_hop(flight, lit)
   for at, direction in Direction.all {
     after = after_hop(flight, direction) else {
       expect lines.is_empty()
@@ -136,7 +150,7 @@ fn check_forecast(flight: Flight) {
     ending = match after.status() {
       :won => " - home!"
       :camera_broken => " - crash!"
-      :tumbling | :out_of_bounces => ""
+      :tumbling | :out_of_bounces => if lit?.verdict(after) == :reached { " - beacon!" } else { "" }
     }
 
     side = after.lander().side_down().name
@@ -158,7 +172,7 @@ fn check_six_sides(flight: Flight) {
 }
 
 // What NOTES.md says that a face shows, with what matters most first.
-fn expected_marks(flight: Flight, face: Face, flown_over: Set<Face>) -> Text {
+fn expected_marks(flight: Flight, face: Face, flown_over: Set<Face>, marked: Face?) -> Text {
   stops = [flight.course.start.spot.face] + flight.landings.map(hop => hop.lander.spot.face)
   number = match stops.find_last_where(stop => stop == face) {
     some(at) => if at == flight.landings.size { "@" } else { "{at}" }
@@ -171,13 +185,14 @@ fn expected_marks(flight: Flight, face: Face, flown_over: Set<Face>) -> Text {
   }
 
   if marks == "" and flown_over.has(face) { marks = "." }
+  if face == marked { marks = "{beacon_mark}{marks}" }
 
   ground = mark_of(flight.course, face, "")
   if marks == "" and ground == "*" { return "**" }
   "{marks.first_bytes(2 - ground.size)}{ground}"
 }
 
-fn check_map(flight: Flight) {
+fn check_map(flight: Flight, marked: Face?) {
   comet = flight.course.terrain.comet
   var flown_over = Set<Face>(), from = flight.course.start
   for at, landing in flight.landings {
@@ -189,21 +204,33 @@ fn check_map(flight: Flight) {
   }
 
   faces = comet.exposed_faces()
-  expected = Map.of(faces, face => (face, expected_marks(flight, face, flown_over).pad_start(2)))
-  expect journey_map(flight) == globe.draw(comet, face => expected[face])
+  expected =
+    Map.of(faces, face => (face, expected_marks(flight, face, flown_over, marked).pad_start(2)))
+  expect journey_map(flight, marked) == globe.draw(comet, face => expected[face])
 }
 
 fn check_screen(flight: Flight) {
-  check_nearby_surface(flight)
+  check_panels(flight, none)
+  if beacon.current(flight) is some(lit) { check_panels(flight, lit) }
+}
+
+fn check_panels(flight: Flight, lit: Beacon?) {
+  has_name = lit?.face == flight.course.site or lit?.face == flight.lander().spot.face
+  marked = if has_name { none } else { lit?.face }
+  check_nearby_surface(flight, marked)
   check_six_sides(flight)
-  check_forecast(flight)
-  check_map(flight)
+  check_forecast(flight, lit)
+  check_map(flight, marked)
 
   // No panel is written over another.
-  screen = draw(flight).join("\n")
-  for line in journey_map(flight) + nearby_surface(flight) + six_sides(flight) + next_hop(flight) {
+  screen = draw(flight, lit).join("\n")
+  ground = journey_map(flight, marked) + nearby_surface(flight, marked)
+  for line in ground + six_sides(flight) + next_hop(flight, lit) {
     expect screen.contains(line.trim_end())
   }
+
+  expect screen.contains("B beacon") == (marked is not none)
+  expect screen.lines().all(line => line.size < 80)
 }
 
 fn check_every_screen(flight: Flight) {
@@ -222,6 +249,15 @@ test "each screen of a journey on a larger comet is true" (level: Level, route: 
   check_screen(flight)
   for direction in route {
     if flight.hop(direction) { check_screen(flight) }
+  }
+}
+
+test "each screen on the way home is true, with its beacon" (number: Number) {
+  puzzle = Puzzle(number)
+  var flight = Flight(puzzle.course)
+  for direction in puzzle.route {
+    check_screen(flight)
+    expect flight.hop(direction)
   }
 }
 
