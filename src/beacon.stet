@@ -1,10 +1,10 @@
 // Beacons are goals on the way home. They're worked out afresh from the hops that have been flown,
 // so it can't matter when they were turned on, or what was undone.
-import ./comet { Face }
+import ./comet { Direction, Face }
 import ./flight { Flight }
 import ./lander { Lander }
 import ./orientation { Side }
-import ./search { way_home }
+import ./search { Route, way_home }
 
 // Hops are counted from the start of the flight.
 pub data Beacon {
@@ -71,4 +71,18 @@ pub fn Beacon.verdict(self, flight: Flight) -> Verdict? {
 
   // The hops so far begin a shortest way if the lander can still be home on time.
   if way_home(flight)?.size == @home_at - @hop { :reached } else { :turned_wrong }
+}
+
+// The first of the shortest ways home that reach this beacon, or none if it's out of reach.
+pub fn Beacon.way_through(self, flight: Flight) -> Route? {
+  if flight.landings.size >= @hop {
+    return if @verdict(flight) == :reached { way_home(flight) } else { none }
+  }
+
+  for direction in Direction.all {
+    var next = copy flight
+    if next.hop(direction) and @way_through(next) is some(rest) { return [direction] + rest }
+  }
+
+  none
 }

@@ -1,7 +1,5 @@
-import ./comet { Direction }
 import ./puzzle { Number, Puzzle }
 import ./samples { shortest_ways }
-import ./search { Route }
 
 // A slow model of a beacon, which keeps all the shortest ways home from where it was lit.
 data Model { ways: List<Route>, goal: Lander, lit_at: Int, hop: Int }

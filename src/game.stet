@@ -77,7 +77,7 @@ pub fn Game.obey(edit self, order: Command) -> Text {
     :undo(count) => if not @flight.undo(count) { return "There's no hop to take back." }
     :restart => @flight = Flight(@puzzle.course)
     :beacons => @has_beacons = not @has_beacons
-    :hint => return advice(hint.for_flight(copy @flight))
+    :hint => return advice(hint.for_flight(copy @flight, @has_beacons))
     :next => {
       number = @puzzle.number.checked_add(1) else return "This is the last comet."
       self = Game(number, @has_beacons)

@@ -1,12 +1,14 @@
 // Finds the way home from wherever the player has got to.
+import ./beacon
 import ./flight { Flight }
 import ./search { Route, way_home }
 
 // Take back `undos` hops, and then fly `route`, which is empty if the flight is already won.
 pub data Hint { undos: Size, route: Route }
 
-// Takes back as few hops as it can.
-pub fn for_flight(take flight: Flight) -> Hint {
+// Takes back as few hops as it can. With beacons on, it goes by way of the one that's lit there, if
+// that can still be reached.
+pub fn for_flight(take flight: Flight, has_beacons: Bool = false) -> Hint {
   proved require not flight.course.launch().is_lost(flight.course.site)
 
   spec flown = old flight
@@ -26,7 +28,10 @@ pub fn for_flight(take flight: Flight) -> Hint {
     invariant every fewer in 0..undos { flown.launch_after(hops - fewer).is_lost(site) }
     decreases flight.landings.size
 
-    if way_home(flight) is some(route) { return Hint { undos, route } }
+    if way_home(flight) is some(route) {
+      guided = if has_beacons { beacon.current(flight)?.way_through(flight) } else { none }
+      return Hint { undos, route: guided else route }
+    }
 
     // The course can be won from its start, so there's always a hop to take back.
     prove not flight.landings.is_empty()

@@ -1,5 +1,6 @@
 import ./comet { Direction }
 import ./puzzle { Puzzle }
+import ./samples { shortest_ways }
 
 type Level = Int where 1 <= it <= 12
 
@@ -44,4 +45,37 @@ fn check_every_hint(flight: Flight, undos: Int) {
 
 test "wherever the player gets to, a hint takes back no hop that could be kept" {
   check_every_hint(Flight(Puzzle(each(1..=3)).course), 0)
+}
+
+fn reaches_beacon(take flight: Flight, way: [Direction]) -> Bool {
+  lit = beacon.current(flight) else return false
+  for direction in way.first_items(lit.hop - flight.landings.size) { expect flight.hop(direction) }
+  lit.verdict(flight) == :reached
+}
+
+fn check_hint_with_beacons(flight: Flight) {
+  plain = for_flight(copy flight)
+  kept = flight.rewound_to(flight.landings.size - plain.undos)
+  ways = shortest_ways(kept)
+  route = ways.first_where(way => reaches_beacon(copy kept, way)) else plain.route
+  expect for_flight(copy flight, has_beacons: true) == Hint { undos: plain.undos, route }
+}
+
+test "within two hops of a comet's route, a hint leads to any beacon that can be reached" {
+  puzzle = Puzzle(each(1, 2, 3, 5, 7, 10, 19))
+  var flight = Flight(puzzle.course)
+  for onward in puzzle.route {
+    for first in Direction.all {
+      var strayed = copy flight
+      expect strayed.hop(first)
+      check_hint_with_beacons(strayed)
+      for second in Direction.all {
+        var further = copy strayed
+        if further.hop(second) { check_hint_with_beacons(further) }
+      }
+    }
+
+    check_hint_with_beacons(flight)
+    expect flight.hop(onward)
+  }
 }

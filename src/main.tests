@@ -258,6 +258,15 @@ test "on a terminal the beacon's marks are green, and no other B is" with scenar
   })
 }
 
+test "with beacons on, a hint chooses the shortest way that reaches the beacon" with scenarios {
+  with_game(() => {
+    expect last_reply("--comet 19 --beacons", ["s", "hint"])
+      == "Mission control says: hop south. You can be home in 5 hops.\n"
+    expect last_reply("--comet 19 --beacons", ["s", "b", "hint"])
+      == "Mission control says: hop east. You can be home in 5 hops.\n"
+  })
+}
+
 const comet5_after_a_hop: [u8] = embed "../test/comet5.out"
 
 // This also fails if a change to the generator gives players a different comet 5.
