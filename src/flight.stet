@@ -1,7 +1,7 @@
 // The rules of one attempt at a comet: when the lander may hop, and how the attempt ends.
 import ./comet { Comet, Direction, Face }
 import ./lander { Bounce, Lander }
-import ./rules { Launch, is_crashed, is_home }
+import ./rules { Launch, is_crashed, is_home, wins_in_two_parts }
 
 pub data Terrain { comet: Comet, sharp: Set<Face> }
 
@@ -61,6 +61,44 @@ pub spec fn Flight.launch_after(self, made: Int) -> Launch {
 
   start = lander_after(@course, @landings, made)
   Launch { terrain: @course.terrain, start, bounces: @course.bounces[made..] }
+}
+
+pub spec fn Flight.hops_between(self, from: Int, to: Int) -> [Direction] {
+  require 0 <= from <= to <= @landings.size
+
+  @landings[from..to].map(landing => landing.direction)
+}
+
+// The rules take a flight's own hops to its own landings.
+pub proof fn hops_lead_on(flight: Flight, from: Int, to: Int) {
+  require 0 <= from <= to <= flight.landings.size
+
+  spec launch = flight.launch_after(from)
+  spec hops = flight.hops_between(from, to)
+  claim identical(launch.after(hops), flight.launch_after(to))
+  claim every made in 0..hops.size { not launch.is_over(flight.course.site, hops[..made]) }
+
+  decreases to
+
+  if from < to {
+    hops_lead_on(flight, from, to - 1)
+    earlier = flight.hops_between(from, to - 1)
+    prove hops[..hops.size - 1] == earlier
+    prove launch.end_of(hops) == flight.landings[to - 1].lander
+    prove every made in 0..hops.size { hops[..made] == earlier[..made] }
+  }
+}
+
+// A way home from later in a flight is the rest of a way home from earlier.
+pub proof fn ways_home_join(flight: Flight, from: Int, to: Int, rest: [Direction]) {
+  require 0 <= from <= to <= flight.landings.size
+
+  spec site = flight.course.site
+  claim flight.launch_after(from).wins(site, flight.hops_between(from, to) + rest)
+    == flight.launch_after(to).wins(site, rest)
+
+  hops_lead_on(flight, from, to)
+  wins_in_two_parts(flight.launch_after(from), site, flight.hops_between(from, to), rest)
 }
 
 pub fn Flight.status(self) -> Status {

@@ -64,3 +64,49 @@ pub proof fn spare_bounces_change_nothing(short: Launch, long: Launch) {
     prove every made in 0..=route.size { short.end_of(route[..made]) == long.end_of(route[..made]) }
   }
 }
+
+// How things stand once those hops have been made.
+pub spec fn Launch.after(self, flown: [Direction]) -> Launch {
+  require flown.size <= @bounces.size
+
+  Launch { terrain: @terrain, start: @end_of(flown), bounces: @bounces[flown.size..] }
+}
+
+// A route ends in the same place if it's flown in two parts.
+pub proof fn ends_in_two_parts(launch: Launch, flown: [Direction], rest: [Direction]) {
+  require flown.size + rest.size <= launch.bounces.size
+
+  claim launch.end_of(flown + rest) == launch.after(flown).end_of(rest)
+
+  if not rest.is_empty() {
+    ends_in_two_parts(launch, flown, rest[..rest.size - 1])
+    prove (flown + rest)[..flown.size + rest.size - 1] == flown + rest[..rest.size - 1]
+  }
+}
+
+// If the first part doesn't end the flight, the second decides whether the whole route wins.
+pub proof fn wins_in_two_parts(launch: Launch, site: Face, flown: [Direction], rest: [Direction]) {
+  require flown.size <= launch.bounces.size
+  require every made in 0..flown.size { not launch.is_over(site, flown[..made]) }
+
+  claim launch.wins(site, flown + rest) == launch.after(flown).wins(site, rest)
+
+  whole = flown + rest
+  if whole.size <= launch.bounces.size {
+    ends_in_two_parts(launch, flown, rest)
+    prove every made in 0..flown.size { not launch.is_over(site, whole[..made]) } by {
+      prove whole[..made] == flown[..made]
+    }
+
+    prove every made in 0..rest.size {
+      launch.after(flown).end_of(rest[..made]) == launch.end_of(whole[..flown.size + made])
+    } by {
+      ends_in_two_parts(launch, flown, rest[..made])
+      prove whole[..flown.size + made] == flown + rest[..made]
+    }
+
+    prove every made in flown.size..whole.size {
+      launch.end_of(whole[..made]) == launch.after(flown).end_of(rest[..made - flown.size])
+    }
+  }
+}

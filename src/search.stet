@@ -82,6 +82,7 @@ pub fn way_home(flight: Flight) -> Route? {
     none => launch.is_lost(flight.course.site)
   }
 
+  prove every route: Route { launch.end_of(route[..0]) == flight.lander() }
   match flight.status() {
     :won => Route()
     :camera_broken | :out_of_bounces => none
