@@ -1,9 +1,12 @@
 // Beacons are goals on the way home. They're worked out afresh from the hops that have been flown,
 // so it can't matter when they were turned on, or what was undone.
+part beacon_proof
+
 import ./comet { Direction, Face }
-import ./flight { Flight }
+import ./flight { Flight, hops_lead_on, ways_home_join }
 import ./lander { Lander }
 import ./orientation { Side }
+import ./rules { Launch }
 import ./search { Route, way_home }
 
 // Hops are counted from the start of the flight.
@@ -19,8 +22,21 @@ const hops_ahead = 2
 
 // The beacons that this flight has lit, in order.
 pub fn trail(flight: Flight) -> List<Beacon> {
+  claim every lit in result { lit.was_lit_in(flight) }
+
+  // One is lit at the start and one at each beacon's hop, unless the flight is won or lost there.
+  claim every at, lit in result { lit.lit_at == next_lighting(result[..at]) }
+  claim next_lighting(result) > flight.landings.size
+    or is_decided(flight.launch_after(next_lighting(result)), flight.course.site)
+
   var beacons = List<Beacon>(), made = 0
   while made <= flight.landings.size {
+    invariant made == next_lighting(beacons)
+    invariant every lit in beacons { lit.was_lit_in(flight) }
+    invariant every at, lit in beacons { lit.lit_at == next_lighting(beacons[..at]) }
+    decreases flight.landings.size + hops_ahead - made
+
+    prove identical(flight.rewound_to(made).launch_after(made), flight.launch_after(made))
     beacon = light(flight.rewound_to(made)) else break
     beacons.push(beacon)
     made = beacon.hop
@@ -33,29 +49,43 @@ pub fn trail(flight: Flight) -> List<Beacon> {
 pub fn Beacon.is_current(self, flight: Flight) -> Bool { @lit_at <= flight.landings.size < @hop }
 
 pub fn current(flight: Flight) -> Beacon? {
+  claim if result is some(lit) { lit.was_lit_in(flight) and flight.landings.size < lit.hop }
+
   latest = try trail(flight).last()
   if latest.is_current(flight) { latest } else { none }
 }
 
 // Returns none if the lander is home, or has no way there.
 fn light(flight: Flight) -> Beacon? {
+  spec launch = flight.launch_after(flight.landings.size)
+  claim match result {
+    some(lit) => lit.lit_at == flight.landings.size and lit.is_lit_from(launch, flight.course.site)
+    none => is_decided(launch, flight.course.site)
+  }
+
   way = try way_home(flight)
   if way.is_empty() { return none }
 
   hops = way.first_items(hops_ahead)
   var lander = flight.lander()
   for at, direction in hops {
+    invariant lander == launch.end_of(way[..at])
+
+    prove way[..at + 1][..at] == way[..at]
     lander = lander.hop(flight.course.terrain.comet, direction, flight.bounces_left()[at])
   }
 
   made = flight.landings.size
-  Beacon {
+  beacon = Beacon {
     face: lander.spot.face,
     side: lander.side_down(),
     hop: made + hops.size,
     lit_at: made,
     home_at: made + way.size,
   }
+
+  prove beacon.lies_on(launch, flight.course.site, made, way)
+  beacon
 }
 
 fn Beacon.matches(self, lander: Lander) -> Bool {
@@ -66,6 +96,15 @@ pub type Verdict = reached | missed | turned_wrong
 
 // Returns none unless the flight's latest hop was this beacon's.
 pub fn Beacon.verdict(self, flight: Flight) -> Verdict? {
+  claim (result is none) == (flight.landings.size != @hop)
+  claim if result is some(verdict) and @was_lit_in(flight) {
+    (verdict == :reached) == @was_reached_in(flight)
+      and (verdict == :missed) == not @is_met_by(flight.lander())
+  } by {
+    reaching_is_staying_on_time(self, flight)
+    no_way_is_sooner(self, flight, @hop)
+  }
+
   if flight.landings.size != @hop { return none }
   if not @matches(flight.lander()) { return :missed }
 
