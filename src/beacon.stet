@@ -6,7 +6,7 @@ import ./comet { Direction, Face }
 import ./flight { Flight, hops_lead_on, ways_home_join }
 import ./lander { Lander }
 import ./orientation { Side }
-import ./rules { Launch }
+import ./rules { Launch, is_crashed }
 import ./search { Route, way_home }
 
 // Hops are counted from the start of the flight.

@@ -98,3 +98,80 @@ proof fn reaching_is_staying_on_time(beacon: Beacon, flight: Flight) {
     prove hops + way[hops.size..] == way
   }
 }
+
+spec fn Beacon.is_safely_reached_by(self, launch: Launch, site: Face, hops: [Direction]) -> Bool {
+  @is_reached_by(launch, site, hops)
+    and every made in 0..=hops.size { not is_crashed(launch.end_of(hops[..made]), launch.terrain) }
+}
+
+pub proof fn every_beacon_can_be_reached(flight: Flight, beacon: Beacon) {
+  require trail(flight).has(beacon)
+
+  spec site = flight.course.site
+  spec launch = flight.launch_after(beacon.lit_at)
+  claim any hops: Route { beacon.is_safely_reached_by(launch, site, hops) }
+
+  count = beacon.hop - beacon.lit_at
+  prove every way: Route {
+    if beacon.lies_on(launch, site, beacon.lit_at, way) {
+      beacon.is_safely_reached_by(launch, site, way[..count])
+    }
+  } by {
+    prove launch.is_shortest_win(site, way) and way[..count].is_prefix_of(way)
+    prove every made in 0..=count { way[..count][..made] == way[..made] }
+    prove not is_crashed(launch.end_of(way), launch.terrain)
+  }
+}
+
+// After that many hops, the flight could still be won in as few as any flight on this course.
+spec fn is_on_time(flight: Flight, made: Int) -> Bool {
+  0 <= made <= flight.landings.size and any rest: Route {
+    flight.launch_after(made).wins(flight.course.site, rest)
+      and takes_at_least(flight.course.launch(), flight.course.site, made + rest.size)
+  }
+}
+
+proof fn a_reached_beacon_loses_no_time(beacon: Beacon, flight: Flight) {
+  require beacon.was_lit_in(flight), beacon.was_reached_in(flight)
+  require beacon.lit_at == 0 or is_on_time(flight, beacon.lit_at)
+
+  claim is_on_time(flight, beacon.hop)
+
+  reaching_is_staying_on_time(beacon, flight)
+  prove identical(flight.launch_after(0), flight.course.launch())
+  prove takes_at_least(flight.course.launch(), flight.course.site, beacon.home_at)
+}
+
+proof fn reached_beacons_lose_no_time(flight: Flight, beacons: [Beacon], last: Int) {
+  require 0 <= last < beacons.size
+  require every lit in beacons { lit.was_lit_in(flight) and lit.was_reached_in(flight) }
+  require every at, lit in beacons { lit.lit_at == next_lighting(beacons[..at]) }
+
+  claim is_on_time(flight, beacons[last].hop)
+  decreases last
+
+  if last > 0 { reached_beacons_lose_no_time(flight, beacons, last - 1) }
+  a_reached_beacon_loses_no_time(beacons[last], flight)
+}
+
+pub proof fn reaching_every_beacon_wins_in_the_fewest_hops(flight: Flight) {
+  require not flight.course.launch().is_lost(flight.course.site)
+  require every lit in trail(flight) { lit.was_reached_in(flight) }
+
+  claim flight.status() == :won
+  claim takes_at_least(flight.course.launch(), flight.course.site, flight.landings.size)
+
+  beacons = trail(flight)
+  made = next_lighting(beacons)
+  prove identical(flight.launch_after(0), flight.course.launch())
+  if not beacons.is_empty() {
+    reached_beacons_lose_no_time(flight, beacons, beacons.size - 1)
+  }
+
+  // There's still a way home after the last beacon, so only a win can have kept the next unlit.
+  prove flight.launch_after(made).wins(flight.course.site, [])
+  prove made == flight.landings.size
+  prove every rest: Route {
+    flight.launch_after(made).is_over(flight.course.site, rest[..0])
+  }
+}
