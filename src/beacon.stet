@@ -6,7 +6,7 @@ import ./comet { Direction, Face }
 import ./flight { Flight, hops_lead_on, ways_home_join }
 import ./lander { Lander }
 import ./orientation { Side }
-import ./rules { Launch, is_crashed }
+import ./rules { Launch, ends_in_two_parts, is_crashed }
 import ./search { Route, way_home }
 
 // Hops are counted from the start of the flight.
@@ -50,6 +50,9 @@ pub fn Beacon.is_current(self, flight: Flight) -> Bool { @lit_at <= flight.landi
 
 pub fn current(flight: Flight) -> Beacon? {
   claim if result is some(lit) { lit.was_lit_in(flight) and flight.landings.size < lit.hop }
+  claim every lit in trail(flight) {
+    if flight.landings.size < lit.hop { result == lit }
+  }
 
   latest = try trail(flight).last()
   if latest.is_current(flight) { latest } else { none }
@@ -112,15 +115,61 @@ pub fn Beacon.verdict(self, flight: Flight) -> Verdict? {
   if way_home(flight)?.size == @home_at - @hop { :reached } else { :turned_wrong }
 }
 
-// The first of the shortest ways home that reach this beacon, or none if it's out of reach.
-pub fn Beacon.way_through(self, flight: Flight) -> Route? {
+// The first of the shortest ways home that reach the current beacon, if it can be reached.
+pub fn guided_way(flight: Flight) -> Route? {
+  spec site = flight.course.site
+  spec made = flight.landings.size
+  spec launch = flight.launch_after(made)
+  claim match result {
+    some(way) => launch.is_shortest_win(site, way)
+      and current(flight) is some(lit)
+      and lit.lies_on(launch, site, made, way)
+    none => if current(flight) is some(lit) {
+      every way: Route { not lit.lies_on(launch, site, made, way) }
+    }
+  }
+
+  beacon = try current(flight)
+  proof no_way_is_sooner(beacon, flight, made)
+  beacon.way_through(flight)
+}
+
+fn Beacon.way_through(self, flight: Flight) -> Route? {
+  spec site = flight.course.site
+  spec made = flight.landings.size
+  spec launch = flight.launch_after(made)
+  proved require takes_at_least(launch, site, @home_at - made)
+  claim match result {
+    some(way) => @lies_on(launch, site, made, way)
+    none => every way: Route { not @lies_on(launch, site, made, way) }
+  }
+
+  decreases @hop - flight.landings.size
+
   if flight.landings.size >= @hop {
     return if @verdict(flight) == :reached { way_home(flight) } else { none }
   }
 
-  for direction in Direction.all {
+  for at, direction in Direction.all {
+    invariant every way: Route {
+      if @lies_on(launch, site, made, way) { Int(way[0]) >= at }
+    }
+
     var next = copy flight
-    if next.hop(direction) and @way_through(next) is some(rest) { return [direction] + rest }
+    if not next.hop(direction) {
+      prove every way: Route { launch.end_of(way[..0]) == flight.lander() }
+      return none
+    }
+
+    proof ways_through_go_hop_by_hop(self, flight, next, direction)
+    if @way_through(next) is some(rest) { return [direction] + rest }
+
+    prove every way: Route {
+      if way.first() == direction { not @lies_on(launch, site, made, way) }
+    } by {
+      prove [direction] + way[1..] == way
+      prove not @lies_on(next.launch_after(made + 1), site, made + 1, way[1..])
+    }
   }
 
   none

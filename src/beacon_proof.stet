@@ -99,6 +99,51 @@ proof fn reaching_is_staying_on_time(beacon: Beacon, flight: Flight) {
   }
 }
 
+// `next` is the flight after one more hop, in that direction.
+proof fn ways_through_go_hop_by_hop(
+  beacon: Beacon,
+  flight: Flight,
+  next: Flight,
+  direction: Direction,
+) {
+  require identical(next.course, flight.course), flight.landings.size < beacon.hop
+  require next.landings.size == flight.landings.size + 1,
+    flight.landings.is_prefix_of(next.landings)
+  require next.landings[flight.landings.size].direction == direction
+
+  spec site = flight.course.site
+  spec made = flight.landings.size
+  spec before = flight.launch_after(made)
+  spec after = next.launch_after(made + 1)
+  claim every rest: Route {
+    beacon.lies_on(before, site, made, [direction] + rest)
+      == beacon.lies_on(after, site, made + 1, rest)
+  }
+
+  claim if takes_at_least(before, site, beacon.home_at - made) {
+    takes_at_least(after, site, beacon.home_at - made - 1)
+  }
+
+  prove identical(next.launch_after(made), before)
+  prove next.hops_between(made, made + 1) == [direction]
+  hops_lead_on(next, made, made + 1)
+  prove every rest: Route {
+    after.wins(site, rest) == before.wins(site, [direction] + rest)
+  } by {
+    ways_home_join(next, made, made + 1, rest)
+  }
+
+  left = beacon.hop - made - 1
+  prove every rest: Route {
+    if after.wins(site, rest) and left <= rest.size {
+      before.end_of(([direction] + rest)[..left + 1]) == after.end_of(rest[..left])
+    }
+  } by {
+    ends_in_two_parts(before, [direction], rest[..left])
+    prove ([direction] + rest)[..left + 1] == [direction] + rest[..left]
+  }
+}
+
 spec fn Beacon.is_safely_reached_by(self, launch: Launch, site: Face, hops: [Direction]) -> Bool {
   @is_reached_by(launch, site, hops)
     and every made in 0..=hops.size { not is_crashed(launch.end_of(hops[..made]), launch.terrain) }

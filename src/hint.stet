@@ -18,6 +18,14 @@ pub fn for_flight(take flight: Flight, has_beacons: Bool = false) -> Hint {
   claim result.undos <= hops
     and flown.launch_after(hops - result.undos).is_shortest_win(site, result.route)
   claim every fewer in 0..result.undos { flown.launch_after(hops - fewer).is_lost(site) }
+  claim if has_beacons and beacon.current(flown.rewound_to(hops - result.undos)) is some(lit) {
+    kept = hops - result.undos
+    every way: Route {
+      if lit.lies_on(flown.launch_after(kept), site, kept, way) {
+        lit.lies_on(flown.launch_after(kept), site, kept, result.route)
+      }
+    }
+  }
 
   var undos = 0
   loop {
@@ -29,7 +37,9 @@ pub fn for_flight(take flight: Flight, has_beacons: Bool = false) -> Hint {
     decreases flight.landings.size
 
     if way_home(flight) is some(route) {
-      guided = if has_beacons { beacon.current(flight)?.way_through(flight) } else { none }
+      prove identical(flight, flown.rewound_to(hops - undos))
+      prove identical(flight.launch_after(hops - undos), flown.launch_after(hops - undos))
+      guided = if has_beacons { beacon.guided_way(flight) } else { none }
       return Hint { undos, route: guided else route }
     }
 
