@@ -32,11 +32,8 @@ pub fn trail(flight: Flight) -> List<Beacon> {
   var beacons = List<Beacon>(), made = 0
   while made <= flight.landings.size {
     invariant made == next_lighting(beacons)
-    invariant every lit in beacons { lit.was_lit_in(flight) }
-    invariant every at, lit in beacons { lit.lit_at == next_lighting(beacons[..at]) }
     decreases flight.landings.size + hops_ahead - made
 
-    prove identical(flight.rewound_to(made).launch_after(made), flight.launch_after(made))
     beacon = light(flight.rewound_to(made)) else break
     beacons.push(beacon)
     made = beacon.hop
@@ -74,21 +71,17 @@ fn light(flight: Flight) -> Beacon? {
   for at, direction in hops {
     invariant lander == launch.end_of(way[..at])
 
-    prove way[..at + 1][..at] == way[..at]
     lander = lander.hop(flight.course.terrain.comet, direction, flight.bounces_left()[at])
   }
 
   made = flight.landings.size
-  beacon = Beacon {
+  Beacon {
     face: lander.spot.face,
     side: lander.side_down(),
     hop: made + hops.size,
     lit_at: made,
     home_at: made + way.size,
   }
-
-  prove beacon.lies_on(launch, flight.course.site, made, way)
-  beacon
 }
 
 fn Beacon.matches(self, lander: Lander) -> Bool {
@@ -157,6 +150,7 @@ fn Beacon.way_through(self, flight: Flight) -> Route? {
 
     var next = copy flight
     if not next.hop(direction) {
+      // The flight is over, so no hop can begin a way home.
       prove every way: Route { launch.end_of(way[..0]) == flight.lander() }
       return none
     }
@@ -164,10 +158,10 @@ fn Beacon.way_through(self, flight: Flight) -> Route? {
     proof ways_through_go_hop_by_hop(self, flight, next, direction)
     if @way_through(next) is some(rest) { return [direction] + rest }
 
+    // If a way through began with this hop, the rest of it would have been found.
     prove every way: Route {
       if way.first() == direction { not @lies_on(launch, site, made, way) }
     } by {
-      prove [direction] + way[1..] == way
       prove not @lies_on(next.launch_after(made + 1), site, made + 1, way[1..])
     }
   }

@@ -83,7 +83,6 @@ proof fn reaching_is_staying_on_time(beacon: Beacon, flight: Flight) {
   prove every rest: Route {
     if beacon.lies_on(landed, site, beacon.hop, rest) { beacon.was_reached_in(flight) }
   } by {
-    ways_home_join(flight, beacon.lit_at, beacon.hop, rest)
     prove lit.is_shortest_win(site, hops + rest) and hops.is_prefix_of(hops + rest)
   }
 
@@ -95,7 +94,6 @@ proof fn reaching_is_staying_on_time(beacon: Beacon, flight: Flight) {
     }
   } by {
     ways_home_join(flight, beacon.lit_at, beacon.hop, way[hops.size..])
-    prove hops + way[hops.size..] == way
   }
 }
 
@@ -124,8 +122,6 @@ proof fn ways_through_go_hop_by_hop(
     takes_at_least(after, site, beacon.home_at - made - 1)
   }
 
-  prove identical(next.launch_after(made), before)
-  prove next.hops_between(made, made + 1) == [direction]
   hops_lead_on(next, made, made + 1)
   prove every rest: Route {
     after.wins(site, rest) == before.wins(site, [direction] + rest)
@@ -140,7 +136,6 @@ proof fn ways_through_go_hop_by_hop(
     }
   } by {
     ends_in_two_parts(before, [direction], rest[..left])
-    prove ([direction] + rest)[..left + 1] == [direction] + rest[..left]
   }
 }
 
@@ -156,15 +151,12 @@ pub proof fn every_beacon_can_be_reached(flight: Flight, beacon: Beacon) {
   spec launch = flight.launch_after(beacon.lit_at)
   claim any hops: Route { beacon.is_safely_reached_by(launch, site, hops) }
 
+  // The way that lit it gets home, so its first hops break no camera.
   count = beacon.hop - beacon.lit_at
   prove every way: Route {
     if beacon.lies_on(launch, site, beacon.lit_at, way) {
       beacon.is_safely_reached_by(launch, site, way[..count])
     }
-  } by {
-    prove launch.is_shortest_win(site, way) and way[..count].is_prefix_of(way)
-    prove every made in 0..=count { way[..count][..made] == way[..made] }
-    prove not is_crashed(launch.end_of(way), launch.terrain)
   }
 }
 
@@ -184,6 +176,8 @@ proof fn a_reached_beacon_loses_no_time(beacon: Beacon, flight: Flight) {
 
   reaching_is_staying_on_time(beacon, flight)
   prove identical(flight.launch_after(0), flight.course.launch())
+
+  // The flight was on time when the beacon was lit, so the beacon's way home is as short as any.
   prove takes_at_least(flight.course.launch(), flight.course.site, beacon.home_at)
 }
 
@@ -216,7 +210,4 @@ pub proof fn reaching_every_beacon_wins_in_the_fewest_hops(flight: Flight) {
   // There's still a way home after the last beacon, so only a win can have kept the next unlit.
   prove flight.launch_after(made).wins(flight.course.site, [])
   prove made == flight.landings.size
-  prove every rest: Route {
-    flight.launch_after(made).is_over(flight.course.site, rest[..0])
-  }
 }

@@ -84,8 +84,6 @@ pub proof fn hops_lead_on(flight: Flight, from: Int, to: Int) {
     hops_lead_on(flight, from, to - 1)
     earlier = flight.hops_between(from, to - 1)
     prove hops[..hops.size - 1] == earlier
-    prove launch.end_of(hops) == flight.landings[to - 1].lander
-    prove every made in 0..hops.size { hops[..made] == earlier[..made] }
   }
 }
 

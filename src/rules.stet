@@ -78,10 +78,7 @@ pub proof fn ends_in_two_parts(launch: Launch, flown: [Direction], rest: [Direct
 
   claim launch.end_of(flown + rest) == launch.after(flown).end_of(rest)
 
-  if not rest.is_empty() {
-    ends_in_two_parts(launch, flown, rest[..rest.size - 1])
-    prove (flown + rest)[..flown.size + rest.size - 1] == flown + rest[..rest.size - 1]
-  }
+  if not rest.is_empty() { ends_in_two_parts(launch, flown, rest[..rest.size - 1]) }
 }
 
 // If the first part doesn't end the flight, the second decides whether the whole route wins.
@@ -93,18 +90,6 @@ pub proof fn wins_in_two_parts(launch: Launch, site: Face, flown: [Direction], r
 
   whole = flown + rest
   if whole.size <= launch.bounces.size {
-    ends_in_two_parts(launch, flown, rest)
-    prove every made in 0..flown.size { not launch.is_over(site, whole[..made]) } by {
-      prove whole[..made] == flown[..made]
-    }
-
-    prove every made in 0..rest.size {
-      launch.after(flown).end_of(rest[..made]) == launch.end_of(whole[..flown.size + made])
-    } by {
-      ends_in_two_parts(launch, flown, rest[..made])
-      prove whole[..flown.size + made] == flown + rest[..made]
-    }
-
     prove every made in flown.size..whole.size {
       launch.end_of(whole[..made]) == launch.after(flown).end_of(rest[..made - flown.size])
     }
