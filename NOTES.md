@@ -2,17 +2,18 @@
 
 ## Open questions about the spec
 
-- **Does `B` hide a face's other marks on the map?** No. "Ahead of" is read as first in line for
-  the face's two places, so smooth ground can show `B0`, `B.` or `BW`.
-- **Is the `B` in the map's legend green?** No, and nor is the one in the BEACON line. "No other B"
-  is taken at its word, although the legend's `@`, `*` and `^` are colored.
+- **What should `start` do when no route wins with that side down?** The ticket takes any of the six
+  sides, but rule 4 says that every comet can be won, and the title would have no number to give. So
+  the game refuses that side, says why, and leaves the flight as it was. It's rare, at 63 of the
+  10,000 other starts on comets 1 to 2,000, but each of comets 1 to 6 has some. On comet 1, the
+  camera is the only other side that works.
 
 ## Rules that must always hold
 
 1. My lander is always on an exposed face of the comet, never inside it or adrift.
 2. My lander is always in one of a cube's 24 orientations.
 3. I win when I'm on the sunny site with my legs down, and never with just one of the two.
-4. Every comet that I'm given can be won with the bounces that I'm given.
+4. Every comet that I'm given can be won with the bounces that I'm given, from any start I'm given.
 5. My bounces never grow longer, and I get no hop after the last one, a win or a broken camera.
 6. Going around a corner can turn my lander in a way that flat ground never could.
 7. The screen tells me the truth: no face is hidden, and a hop does what its forecast said.
@@ -20,6 +21,8 @@
 9. If I reach every beacon from the start, I win in the fewest hops.
 10. Every beacon can be reached from where it was lit, without breaking my camera.
 11. Beacons never change where a hop lands, or how a flight ends.
+12. The title's number is the fewest hops that win from the start that I'm flying.
+13. Choosing a side changes how the lander starts out turned, and nothing about the comet.
 
 ## Other rules that a player would notice
 
@@ -31,17 +34,25 @@
 - Cubes may touch, or hang, by edges alone. A hop takes the other cube as a wall, and never slips
   through the crack between them.
 - North is carried along the ground with the lander, so it isn't a fixed direction on the map.
-- A comet gives one more bounce than its shortest route needs. Two bounces in a row may be equal.
+- A comet gives one more bounce than the shortest route from its own start needs. Two bounces in a
+  row may be equal.
 - Neither the start nor the site is sharp, and they're never the same face.
-- Sharp ground always matters. On comet 1 it spoils a first hop, and on every other comet it spoils
-  a route that would have won in no more hops than the shortest.
+- From a comet's own start, sharp ground always matters. On comet 1 it spoils a first hop, and on
+  every other comet it spoils a route that would have won in no more hops than the shortest.
+- `start drill` begins a new flight with that side down, during a flight or after one. With no side,
+  another word or two sides, it isn't a command.
+- For that, the lander tips a quarter turn towards the side, or north twice if it was on top, always
+  from the comet's own start. It keeps its face and its north, and uses no hop or bounce.
+- The title names the starting side, unless it's the comet's own. Hints, beacons, the praise, `undo`
+  and `restart` go by the chosen start. `next` and `comet 7` always give a comet's own.
 - Undo and hints are free and unlimited, even after a flight has ended. Nothing is saved.
 - `undo 2` takes back that many hops, or all if there are fewer, however large the number is. With
   a number below 1, it isn't a command.
 - A line with a mistyped word does nothing. Hops that are left on a line when the flight ends are
   dropped, and the game says so.
 - A face on the map has room for two marks. Sharp ground and the site always show, then `B`, then
-  the journey's latest number there, and then the next hop's letters.
+  the journey's latest number there, and then the next hop's letters. So smooth ground can show
+  `B0`, `B.` or `BW`.
 - Once a flight has ended, no panel shows a next hop, even if bounces are left.
 - The marks are colored only on a terminal, and not if NO_COLOR is set.
 - The end of the input ends the game, with exit code 0.
@@ -57,6 +68,7 @@
   hint may take back fewer.
 - The beacon's face is called "the sunny site" if it's that, or else "this face" while I'm on it.
   Only otherwise is it called `B`, marked in green on the map and nearby, and in the map's legend.
+- No other `B` is green, not even the one in the legend or in the BEACON line.
 - A forecast that would reach the beacon ends in "beacon!", unless it ends in "home!".
 - Once a flight has ended, no beacon line or mark shows.
 - With beacons on, a hint leads to the beacon that's lit where its undos leave me, if that can be
