@@ -51,6 +51,20 @@ pub fn Lander.hop(self, comet: Comet, direction: Direction, bounce: Bounce) -> L
   lander
 }
 
+// Makes a quarter turn that way, without leaving the spot.
+fn Lander.tipped(self, direction: Direction) -> Lander {
+  Lander { ..self, orientation: @orientation.turned(@spot.face.up, @spot.heading(direction)) }
+}
+
+pub fn Lander.tipped_onto(self, side: Side) -> Lander {
+  if side == @side_down() { return self }
+
+  match Direction.all.first_where(way => @side_toward(way) == side) {
+    some(way) => @tipped(way)
+    none => @tipped(:north).tipped(:north)  // That side is on top.
+  }
+}
+
 // The orientations fall into two halves, and every quarter turn goes from one half to the other.
 spec fn half(orientation: Orientation) -> Int {
   legs = orientation.legs

@@ -64,3 +64,18 @@ test "flat ground gives 12 orientations on a square, and corners give all 24" {
   expect orientations_at_home(plain, upright(3, 3), face => face.up == :plus_z) == 12
   expect orientations_at_home(plain, upright(3, 3), _ => true) == 24
 }
+
+test "the lander tips towards the chosen side, or north twice if that's on top" {
+  (down, north, east) = each(
+    (Side.legs, Side.camera, Side.drill),
+    (Side.camera, Side.antenna, Side.drill),
+    (Side.drill, Side.camera, Side.antenna),
+    (Side.battery, Side.legs, Side.drill),
+    (Side.anchor, Side.camera, Side.legs),
+    (Side.antenna, Side.battery, Side.drill),
+  )
+  tipped = upright(0, 0).tipped_onto(down)
+  expect tipped.spot == upright(0, 0).spot
+  expect tipped.side_down() == down
+  expect tipped.side_toward(:north) == north and tipped.side_toward(:east) == east
+}
