@@ -1,12 +1,14 @@
 // Reads what the player types.
 import ./comet { Direction }
 import ./flight { HopCount }
+import ./orientation { Side }
 import ./puzzle { Number }
 
 pub type Command =
   | hops(List<Direction>)
   | undo(HopCount)
   | restart
+  | start(Side)
   | beacons
   | hint
   | next
@@ -24,6 +26,7 @@ pub fn parse(line: [u8]) -> Command? {
     ["u"] | ["undo"] => :undo(1)
     ["u", digits] | ["undo", digits] => :undo(try parse_count(digits))
     ["r"] | ["restart"] => :restart
+    ["start", name] => :start(try Side.from_name(name))
     ["b"] | ["beacons"] => :beacons
     ["h"] | ["hint"] => :hint
     ["next"] => :next
@@ -60,6 +63,12 @@ test "undo takes one whole number, from 1 up" {
   count =
     each("0", "-1", "+", "1.5", "2 2", "2x", "-99999999999999999999", "000000000000000000000000")
   expect parse("undo {count}") is none
+}
+
+test "start takes the name of one side, in any letter case" {
+  names = ["legs", "Antenna", "CAMERA", "battery", "dRiLl", "anchor"]
+  for at, name in names { expect parse("Start {name}") == :start(Side.all[at]) }
+  for rest in ["", "top", "n", "leg", "drill legs"] { expect parse("start {rest}") is none }
 }
 
 test "a line that isn't a command is refused whole" {

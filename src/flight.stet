@@ -1,6 +1,7 @@
 // The rules of one attempt at a comet: when the lander may hop, and how the attempt ends.
 import ./comet { Comet, Direction, Face }
 import ./lander { Bounce, Lander }
+import ./orientation { Side }
 import ./rules { Launch, is_crashed, is_home, wins_in_two_parts }
 
 pub data Terrain { comet: Comet, sharp: Set<Face> }
@@ -18,6 +19,10 @@ pub data Course { terrain: Terrain, start: Lander, site: Face, bounces: Bounces 
 
 pub spec fn Course.launch(self) -> Launch {
   Launch { terrain: @terrain, start: @start, bounces: @bounces }
+}
+
+pub fn Course.with_side_down(self, side: Side) -> Course {
+  Course { ..self, start: @start.tipped_onto(side) }
 }
 
 pub type Status = tumbling | won | camera_broken | out_of_bounces

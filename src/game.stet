@@ -2,10 +2,12 @@
 import ./beacon
 import ./comet { Direction }
 import ./command { Command }
-import ./flight { Flight }
+import ./flight { Course, Flight }
 import ./hint
+import ./orientation { Side }
 import ./puzzle { Number, Puzzle }
 import ./screen
+import ./search { Route, way_home }
 
 pub const welcome = """
   LAND ON YOUR FEET
@@ -34,6 +36,7 @@ const help = """
   so that you can go on that way. Reach them all to win in the fewest hops.
 
     n e s w    hop that way, or make several hops, as in: n n e
+    start      fly this comet again with another side down, as in: start drill
     undo (u)   take back a hop         restart (r)  take back all of them
     undo 2     take back two hops      beacons (b)  turn beacons on or off
     next       go to the next comet    comet 7      go to any comet
@@ -41,15 +44,17 @@ const help = """
     help (?)   read this again         quit (q)     stop playing
   """
 
-pub type Game { puzzle: Puzzle, flight: Flight, has_beacons: Bool }
-  claim identical(@flight.course, @puzzle.course)
+// `puzzle` keeps the comet's own start, and `flight` has the one that's being flown. `route` is a
+// shortest way to win from the flight's.
+pub type Game { puzzle: Puzzle, flight: Flight, route: Route, has_beacons: Bool }
+  claim identical(@flight.course, @puzzle.course.with_side_down(@flight.course.start.side_down()))
 
 pub fn Game.new(number: Number, has_beacons: Bool = false) -> Game {
   claim result.puzzle.number == number and result.flight.landings.is_empty()
   claim result.has_beacons == has_beacons
 
   puzzle = Puzzle(number)
-  Game { flight: Flight(puzzle.course), puzzle, has_beacons }
+  Game { flight: Flight(puzzle.course), route: puzzle.route, puzzle, has_beacons }
 }
 
 // Returns what to print.
@@ -62,6 +67,11 @@ pub fn Game.obey(edit self, order: Command) -> Text {
     :hops(directions) => has_flown(before.flight, @flight, directions)
     :undo(count) => @flight.landings == flown[..max(flown.size - count, 0)]
     :restart => @flight.landings.is_empty()
+    :start(side) => if is_unwinnable(before.puzzle.course.with_side_down(side)) {
+      identical(self, before)
+    } else {
+      @flight.course.start.side_down() == side and @flight.landings.is_empty()
+    }
     :beacons => identical(@flight, before.flight)
     :next => if before.puzzle.number == Int.max_value() {
       identical(self, before)
@@ -75,7 +85,11 @@ pub fn Game.obey(edit self, order: Command) -> Text {
   match order {
     :hops(directions) => return @hop(directions)
     :undo(count) => if not @flight.undo(count) { return "There's no hop to take back." }
-    :restart => @flight = Flight(@puzzle.course)
+    :restart => @flight = Flight(@flight.course)
+    :start(side) => if not @start(side) {
+      name = screen.side_name(side)
+      return "This comet can't be won with {name} down at the start. Try another side."
+    }
     :beacons => @has_beacons = not @has_beacons
     :hint => return advice(hint.for_flight(copy @flight, @has_beacons))
     :next => {
@@ -89,6 +103,16 @@ pub fn Game.obey(edit self, order: Command) -> Text {
   }
 
   @view()
+}
+
+spec fn is_unwinnable(course: Course) -> Bool { course.launch().is_lost(course.site) }
+
+// Returns false, and changes nothing, if no route wins from that start.
+fn Game.start(edit self, side: Side) -> Bool {
+  flight = Flight(@puzzle.course.with_side_down(side))
+  @route = way_home(flight) else return false
+  @flight = flight
+  true
 }
 
 // The hops were added in the order given, and only the end of the flight cut them short.
@@ -130,9 +154,16 @@ fn advice(tip: hint.Hint) -> Text {
   "Mission control sees no way home from here.\nUndo {undos}, and then {plan}"
 }
 
+fn Game.title(self) -> Text {
+  side = @flight.course.start.side_down()
+  is_own_start = side == @puzzle.course.start.side_down()
+  choice = if is_own_start { "" } else { ", {screen.side_name(side)} down" }
+  fewest = @route.size.with_noun("hop", "hops")
+  "=== COMET {@puzzle.number}{choice}: it can be done in {fewest} ".pad_end(76, '=')
+}
+
 pub fn Game.view(self) -> Text {
-  title = "=== COMET {@puzzle.number}: it can be done in {@puzzle.route.size} hops "
-  var lines: List<Text> = ["", title.pad_end(76, '=')]
+  var lines: List<Text> = ["", @title()]
   shows_beacons = @has_beacons and @flight.status() == :tumbling
   lines.append(screen.draw(@flight, if shows_beacons { beacon.current(@flight) } else { none }))
   lines.push("")
@@ -167,7 +198,7 @@ fn Game.prompt(self) -> Text {
   match @flight.status() {
     :tumbling => "Which way? (n, e, s, w, undo, beacons, hint, help or quit)"
     :won => {
-      is_shortest = @flight.landings.size == @puzzle.route.size
+      is_shortest = @flight.landings.size == @route.size
       praise = if is_shortest { "No route is shorter!" } else { "There's a shorter route, too." }
       "TOUCHDOWN! You're on your feet in the sunshine.\n{praise} Type next for another comet."
     }

@@ -124,7 +124,7 @@ fn nearby_surface(flight: Flight, marked: Face? = none) -> List<Text> {
 }
 
 // The legs and the camera decide the game, so they stand out.
-fn side_name(side: Side) -> Text {
+pub fn side_name(side: Side) -> Text {
   if side is :legs | :camera { side.name.upper_ascii() } else { side.name }
 }
 
