@@ -1,3 +1,4 @@
+import ./orientation { Side }
 import ./puzzle { Number, Puzzle }
 import ./samples { shortest_ways }
 
@@ -46,6 +47,12 @@ fn check_every_flight(flight: Flight, take model: Model?) {
 
 test "every flight on the first comets lights and reaches the model's beacons" {
   flight = Flight(Puzzle(each(1..=5)).course)
+  check_every_flight(flight, light_model(copy flight))
+}
+
+test "every flight from a chosen start lights and reaches the model's beacons" {
+  (number, side) = each((1, Side.camera), (3, Side.drill), (5, Side.drill))
+  flight = Flight(Puzzle(number).course.with_side_down(side))
   check_every_flight(flight, light_model(copy flight))
 }
 

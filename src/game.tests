@@ -1,3 +1,5 @@
+import ./samples { shortest_ways }
+
 test "no commands crash the game or overflow 80 columns" (
   orders: List<Command>,
   has_beacons: Bool,
@@ -64,4 +66,46 @@ fn check_same_flights(lit: Game, unlit: Game) {
 test "beacons change no flight, and show only until it ends" {
   number = each(1..=3)
   check_same_flights(Game(number, has_beacons: true), Game(number))
+}
+
+// Chooses a side, and compares what comes of it with playing every route from there.
+fn check_start(edit game: Game, side: Side) {
+  before = copy game
+  own = before.puzzle.course
+  tipped = Flight(Course { ..own, start: own.start.tipped_onto(side) })
+  reply = game.obey(:start(side))
+  expect reply.lines().all(line => line.size < 80)
+
+  ways = shortest_ways(tipped)
+  way = ways.last() else {
+    expect reply.contains("can't be won") and game == before
+    return
+  }
+
+  expect game.flight == tipped
+  expect reply.contains("it can be done in {way.size} hop")
+  expect reply.lower_ascii().contains(", {side.name} down:") == (side != own.start.side_down())
+  expect game.obey(:hint).contains("hop {ways[0][0].name}. You can be home in {way.size} hop")
+  expect game.obey(:hops(way)).contains("No route is shorter!")
+}
+
+test "each side gives the fewest hops in its title, or is refused if no route wins" {
+  var game = Game(each(1, 2, 3, 4, 5, 6, 35, 38, Int.max_value()), has_beacons: true)
+  for side in Side.all { check_start(edit game, side) }
+}
+
+test "a side on any comet agrees with playing every route" (
+  number: Number,
+  side: Side,
+  has_beacons: Bool,
+) {
+  var game = Game(number, has_beacons)
+  check_start(edit game, side)
+}
+
+test "every flight from a chosen start is told how it stands, with no bounce to spare or three" {
+  (number, side, fewest) = each((1, Side.camera, 3), (5, Side.drill, 2))
+  var game = Game(number)
+  expect game.start(side)
+  check_every_ending(game, fewest)
 }

@@ -1,6 +1,7 @@
 #!/usr/bin/env python3
 # Wins the first 2,000 comets in the built program, by asking for each hop over a pipe. Then it
-# wins the first 200 again with beacons on, and reaches each one.
+# wins the first 200 again with beacons on, and reaches each one. Last, it does that on the first 50
+# with each side down.
 import os
 import re
 import signal
@@ -22,6 +23,18 @@ def ask(command, pattern):
     raise SystemExit(f"the game ended while answering {command!r}")
 
 
+def follow_beacons(flight, hops):
+    """Follows hints home in that many hops, and expects to reach each beacon."""
+    for made in range(1, hops + 1):
+        hint = ask("hint", r"Mission control (?:says: hop (\w+))?")
+        line = ask(hint[1], "^(Beacon|BEACON|NO BEACON|Which way|TOUCHDOWN|CRUNCH|OUT OF)").string
+        if made == hops:
+            expected = "TOUCHDOWN"
+        else:
+            expected = f"BEACON: land hop {made + 1} " if made % 2 else "Beacon reached!"
+        assert line.startswith(expected), f"{flight}, hop {made}: {line}"
+
+
 slowest = 0
 for number in range(1, 2001):
     started = time.monotonic()
@@ -36,14 +49,19 @@ for number in range(1, 2001):
 ask("beacons", "TOUCHDOWN")
 for number in range(1, 201):
     hops = int(ask(f"comet {number}", rf"COMET {number}: it can be done in (\d+) hops")[1])
-    for made in range(1, hops + 1):
-        hint = ask("hint", r"Mission control (?:says: hop (\w+))?")
-        line = ask(hint[1], "^(Beacon|BEACON|NO BEACON|Which way|TOUCHDOWN|CRUNCH|OUT OF)").string
-        if made == hops:
-            expected = "TOUCHDOWN"
+    follow_beacons(f"comet {number}", hops)
+
+refused = []
+for number in range(1, 51):
+    ask(f"comet {number}", "Which way")
+    for side in ["LEGS", "antenna", "CAMERA", "battery", "drill", "anchor"]:
+        hops = ask(f"start {side}", rf"it can be done in (\d+) hop|can't be won with {side}")[1]
+        if hops:
+            follow_beacons(f"comet {number}, {side} down", int(hops))
         else:
-            expected = f"BEACON: land hop {made + 1} " if made % 2 else "Beacon reached!"
-        assert line.startswith(expected), f"comet {number}, hop {made}: {line}"
+            refused.append(number)
+
+assert refused == [1, 1, 1, 1, 2, 2, 2, 3, 3, 4, 5, 6, 6, 6, 6, 35], refused
 
 ask("quit", "Goodbye")
 assert game.wait() == 0
