@@ -22,6 +22,8 @@ pub spec fn Course.launch(self) -> Launch {
 }
 
 pub fn Course.with_side_down(self, side: Side) -> Course {
+  claim result.start == @start.tipped_onto(side)
+
   Course { ..self, start: @start.tipped_onto(side) }
 }
 

@@ -48,9 +48,23 @@ const help = """
 // shortest way to win from the flight's.
 pub type Game { puzzle: Puzzle, flight: Flight, route: Route, has_beacons: Bool }
   claim identical(@flight.course, @puzzle.course.with_side_down(@flight.course.start.side_down()))
+  claim is_same_comet(@flight.course, @puzzle.course)
+  claim @flight.course.launch().is_shortest_win(@flight.course.site, @route)
+
+// The courses differ in nothing but how the lander is turned.
+spec fn is_same_comet(a: Course, b: Course) -> Bool {
+  identical(a.terrain, b.terrain)
+    and a.site == b.site
+    and a.bounces == b.bounces
+    and a.start.spot == b.start.spot
+}
+
+spec fn Game.is_at_own_start(self) -> Bool {
+  identical(@flight.course, @puzzle.course) and @flight.landings.is_empty()
+}
 
 pub fn Game.new(number: Number, has_beacons: Bool = false) -> Game {
-  claim result.puzzle.number == number and result.flight.landings.is_empty()
+  claim result.puzzle.number == number and result.is_at_own_start()
   claim result.has_beacons == has_beacons
 
   puzzle = Puzzle(number)
@@ -62,6 +76,10 @@ pub fn Game.obey(edit self, order: Command) -> Text {
   spec before = old self
   spec flown = before.flight.landings
   claim if order is not (:next | :comet(_)) { identical(@puzzle, before.puzzle) }
+  claim if order is not (:start(_) | :next | :comet(_)) {
+    identical(@flight.course, before.flight.course)
+  }
+
   claim @has_beacons == (before.has_beacons != (order is :beacons))
   claim match order {
     :hops(directions) => has_flown(before.flight, @flight, directions)
@@ -76,9 +94,9 @@ pub fn Game.obey(edit self, order: Command) -> Text {
     :next => if before.puzzle.number == Int.max_value() {
       identical(self, before)
     } else {
-      @puzzle.number == before.puzzle.number + 1 and @flight.landings.is_empty()
+      @puzzle.number == before.puzzle.number + 1 and @is_at_own_start()
     }
-    :comet(number) => @puzzle.number == number and @flight.landings.is_empty()
+    :comet(number) => @puzzle.number == number and @is_at_own_start()
     :hint | :look | :help | :quit => identical(self, before)
   }
 

@@ -53,15 +53,38 @@ pub fn Lander.hop(self, comet: Comet, direction: Direction, bounce: Bounce) -> L
 
 // Makes a quarter turn that way, without leaving the spot.
 fn Lander.tipped(self, direction: Direction) -> Lander {
+  claim result.spot == @spot and result.side_down() == @side_toward(direction)
+  claim result.side_toward(direction) == @side_up()
+
   Lander { ..self, orientation: @orientation.turned(@spot.face.up, @spot.heading(direction)) }
 }
 
 pub fn Lander.tipped_onto(self, side: Side) -> Lander {
+  claim result.spot == @spot and result.side_down() == side
+  claim if side == @side_down() { result == self }
+
+  // There's no twist: the top takes that side's place, or else north and south change places.
+  claim every way: Direction {
+    if side == @side_toward(way) { result.side_toward(way) == @side_up() }
+  }
+
+  claim if side == @side_up() { result.side_toward(:north) == @side_toward(:south) }
+
+  proof each_side_has_one_place(self, side)
   if side == @side_down() { return self }
 
   match Direction.all.first_where(way => @side_toward(way) == side) {
     some(way) => @tipped(way)
     none => @tipped(:north).tipped(:north)  // That side is on top.
+  }
+}
+
+// A side is on the ground, on top or in just one direction.
+proof fn each_side_has_one_place(lander: Lander, side: Side) {
+  claim (side == lander.side_down() or side == lander.side_up())
+    != Direction.all.any(way => side == lander.side_toward(way))
+  claim every a: Direction, b: Direction {
+    if lander.side_toward(a) == lander.side_toward(b) { a == b }
   }
 }
 
