@@ -364,26 +364,61 @@ test "a chosen start may need every bounce, or just one" with scenarios {
   })
 }
 
-test "start needs just one side, as help shows" with scenarios {
+test "start needs just one side" with scenarios {
   with_game(() => {
     for line in ["start", "start top", "start drill legs"] {
       expect last_reply("--comet 10", ["n", line]).starts_with("That isn't a command.")
       expect last_reply("--comet 10", ["n", line, "look"]) == last_reply("--comet 10", ["n"])
     }
+  })
+}
 
-    expect last_reply("", ["help"]).contains("start drill")
+test "help shows a start that works in a new game, and says that a side can be refused"
+    with scenarios {
+  with_game(() => {
+    help = last_reply("", ["help"])
+    expect help.contains("start camera") and not help.contains("start drill")
+    expect help.contains("side is refused if no route wins with it down")
+    expect last_reply("", ["help", "start camera"])
+      .contains("COMET 1, CAMERA down: it can be done in 3 hops")
   })
 }
 
 test "a side that leaves no way to win is refused, and the flight goes on" with scenarios {
   with_game(() => {
     input = ["start camera", "n", "start legs", "look"]
-    expect last_reply("--comet 2 --beacons", input[..3])
-      == "This comet can't be won with LEGS down at the start. Try another side.\n"
+    expect last_reply("--comet 2 --beacons", input[..3]) == """
+      This comet can't be won with LEGS down at the start.
+      Sides that can win: anchor, battery, CAMERA.
+
+      """
 
     reply = last_reply("--comet 2 --beacons", input)
     expect reply == last_reply("--comet 2 --beacons", input[..2])
     expect reply.contains("COMET 2, CAMERA down:") and reply.contains("Your hops: N\n")
+  })
+}
+
+test "a refusal lists the sides that can win, with the comet's own and the one being flown"
+    with scenarios {
+  with_game(() => {
+    input = ["start camera", "n", "start drill", "look"]
+    expect last_reply("", input[..3]) == """
+      This comet can't be won with drill down at the start.
+      Sides that can win: CAMERA, LEGS.
+
+      """
+    expect last_reply("", input) == last_reply("", input[..2])
+
+    expect last_reply("--comet 2", ["start legs"]) == """
+      This comet can't be won with LEGS down at the start.
+      Sides that can win: anchor, battery, CAMERA.
+
+      """
+    expect last_reply("--comet 5", ["start antenna"])
+      .ends_with("\nSides that can win: anchor, battery, CAMERA, drill, LEGS.\n")
+    expect last_reply("--comet 6", ["start camera"])
+      .ends_with("\nSides that can win: antenna, LEGS.\n")
   })
 }
 
