@@ -109,3 +109,63 @@ test "every flight from a chosen start is told how it stands, with no bounce to 
   expect game.start(side)
   check_every_ending(game, fewest)
 }
+
+test "each example in help is carried out whole in a new game" {
+  examples = help.lines().filter_map(line => line.cut_text("as in: ").1)
+  expect not examples.is_empty()
+
+  for example in examples {
+    var game = Game(1)
+    order = command.parse(example) else panic("help's example isn't a command: {example}")
+    reply = game.obey(order)
+    expect reply == game.view()
+  }
+}
+
+const listed_sides: List<(Side, Text)> = [
+  (:anchor, "anchor"),
+  (:antenna, "antenna"),
+  (:battery, "battery"),
+  (:camera, "CAMERA"),
+  (:drill, "drill"),
+  (:legs, "LEGS"),
+]
+
+// Tries each side from where the game stands, and holds each refusal to what the others did.
+fn check_refusals(game: Game) {
+  var accepted = List<Text>(), refusals = Map<Text, Text>()
+  for (side, name) in listed_sides {
+    var tried = copy game
+    reply = tried.obey(:start(side))
+    if reply.contains("{name} down at the start") {
+      expect tried == game
+      refusals[name] = reply
+    } else {
+      expect tried.flight.lander().side_down() == side and tried.flight.landings.is_empty()
+      accepted.push(name)
+    }
+  }
+
+  for name, reply in refusals {
+    expect reply == """
+      This comet can't be won with {name} down at the start.
+      Sides that can win: {accepted.join(", ")}.
+      """
+  }
+}
+
+// Each of these comets refuses some sides, which few later ones do.
+type EarlyNumber = Int where 1 <= it <= 6
+
+test "whatever has been played, a refusal names just the sides that start accepts" (
+  number: EarlyNumber,
+  orders: List<Command>,
+  has_beacons: Bool,
+) {
+  var game = Game(number, has_beacons)
+  check_refusals(game)
+  for order in orders.first_items(6) {
+    _ = game.obey(order)
+    check_refusals(game)
+  }
+}

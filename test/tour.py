@@ -1,7 +1,7 @@
 #!/usr/bin/env python3
 # Wins the first 2,000 comets in the built program, by asking for each hop over a pipe. Then it
 # wins the first 200 again with beacons on, and reaches each one. Last, it does that on the first 50
-# with each side down.
+# with each side down, and checks that each refusal lists the sides that it won with.
 import os
 import re
 import signal
@@ -54,12 +54,19 @@ for number in range(1, 201):
 refused = []
 for number in range(1, 51):
     ask(f"comet {number}", "Which way")
-    for side in ["LEGS", "antenna", "CAMERA", "battery", "drill", "anchor"]:
-        hops = ask(f"start {side}", rf"it can be done in (\d+) hop|can't be won with {side}")[1]
-        if hops:
-            follow_beacons(f"comet {number}, {side} down", int(hops))
+    won, advice = [], []
+    for side in ["anchor", "antenna", "battery", "CAMERA", "drill", "LEGS"]:
+        answer = ask(f"start {side}", rf"it can be done in (\d+) hop|can't be won with {side}")
+        if answer[1]:
+            follow_beacons(f"comet {number}, {side} down", int(answer[1]))
+            won.append(side)
         else:
+            assert answer.string.endswith(" down at the start.\n"), answer.string
             refused.append(number)
+            advice.append(game.stdout.readline())
+
+    for line in advice:
+        assert line == f"Sides that can win: {', '.join(won)}.\n", f"comet {number}: {line}"
 
 assert refused == [1, 1, 1, 1, 2, 2, 2, 3, 3, 4, 5, 6, 6, 6, 6, 35], refused
 
