@@ -2,11 +2,7 @@
 
 ## Open questions about the spec
 
-- **What should `start` do when no route wins with that side down?** The ticket takes any of the six
-  sides, but rule 4 says that every comet can be won, and the title would have no number to give. So
-  the game refuses that side, says why, and leaves the flight as it was. It's rare, at 63 of the
-  10,000 other starts on comets 1 to 2,000, but each of comets 1 to 6 has some. On comet 1, the
-  camera is the only other side that works.
+None.
 
 ## Rules that must always hold
 
@@ -23,6 +19,7 @@
 11. Beacons never change where a hop lands, or how a flight ends.
 12. The title's number is the fewest hops that win from the start that I'm flying.
 13. Choosing a side changes how the lander starts out turned, and nothing about the comet.
+14. A side with no way home is refused, and I'm told exactly the sides that would be accepted.
 
 ## Other rules that a player would notice
 
@@ -39,12 +36,15 @@
 - Neither the start nor the site is sharp, and they're never the same face.
 - From a comet's own start, sharp ground always matters. On comet 1 it spoils a first hop, and on
   every other comet it spoils a route that would have won in no more hops than the shortest.
-- `start drill` begins a new flight with that side down, during a flight or after one. With no side,
-  another word or two sides, it isn't a command.
+- `start camera` begins a new flight with that side down, during a flight or after one. With no
+  side, another word or two sides, it isn't a command.
 - For that, the lander tips a quarter turn towards the side, or north twice if it was on top, always
   from the comet's own start. It keeps its face and its north, and uses no hop or bounce.
 - The title names the starting side, unless it's the comet's own. Hints, beacons, the praise, `undo`
   and `restart` go by the chosen start. `next` and `comet 7` always give a comet's own.
+- A refusal lists its sides alphabetically, with the comet's own and the one that I'm flying. Hops
+  and beacons don't change the list. A refusal draws no screen.
+- The examples in `help` work in a new game.
 - Undo and hints are free and unlimited, even after a flight has ended. Nothing is saved.
 - `undo 2` takes back that many hops, or all if there are fewer, however large the number is. With
   a number below 1, it isn't a command.

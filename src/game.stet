@@ -36,7 +36,8 @@ const help = """
   so that you can go on that way. Reach them all to win in the fewest hops.
 
     n e s w    hop that way, or make several hops, as in: n n e
-    start      fly this comet again with another side down, as in: start drill
+    start      fly this comet again with another side down, as in: start camera
+               (a side is refused if no route wins with it down)
     undo (u)   take back a hop         restart (r)  take back all of them
     undo 2     take back two hops      beacons (b)  turn beacons on or off
     next       go to the next comet    comet 7      go to any comet
@@ -104,10 +105,7 @@ pub fn Game.obey(edit self, order: Command) -> Text {
     :hops(directions) => return @hop(directions)
     :undo(count) => if not @flight.undo(count) { return "There's no hop to take back." }
     :restart => @flight = Flight(@flight.course)
-    :start(side) => if not @start(side) {
-      name = screen.side_name(side)
-      return "This comet can't be won with {name} down at the start. Try another side."
-    }
+    :start(side) => if not @start(side) { return refusal(@puzzle.course, side) }
     :beacons => @has_beacons = not @has_beacons
     :hint => return advice(hint.for_flight(copy @flight, @has_beacons))
     :next => {
@@ -131,6 +129,31 @@ fn Game.start(edit self, side: Side) -> Bool {
   @route = way_home(flight) else return false
   @flight = flight
   true
+}
+
+fn winnable_sides(course: Course) -> List<Side> {
+  claim every side: Side {
+    result.has(side) == not is_unwinnable(course.with_side_down(side))
+  }
+
+  var sides = List<Side>()
+  for at, side in Side.all {
+    invariant every other: Side {
+      sides.has(other) == (Int(other) < at and not is_unwinnable(course.with_side_down(other)))
+    }
+
+    if way_home(Flight(course.with_side_down(side))) is not none { sides.push(side) }
+  }
+
+  sides
+}
+
+fn refusal(course: Course, refused: Side) -> Text {
+  names = winnable_sides(course).sorted_by(side => side.name).map(side => screen.side_name(side))
+  """
+    This comet can't be won with {screen.side_name(refused)} down at the start.
+    Sides that can win: {names.join(", ")}.
+    """
 }
 
 // The hops were added in the order given, and only the end of the flight cut them short.
