@@ -422,6 +422,57 @@ test "a refusal lists the sides that can win, with the comet's own and the one b
   })
 }
 
+// The row under the map's legend.
+fn row_under_legend(arguments: Str, input: [Str]) -> Text {
+  reply = last_reply(arguments, input)
+  lines = reply.lines()
+  legend = lines.find_where(line => line.contains("next hop")) else panic("the map has a legend")
+  expect lines[legend + 2].starts_with("NEARBY SURFACE")
+  "{lines[legend + 1]}"
+}
+
+test "next hops that have no room on the map are named under it" with scenarios {
+  with_game(() => {
+    cases: List<(Str, List<Str>, Str)> = [
+      ("--comet 10", ["w n"], "E lands on N, W lands on N"),
+      ("--comet 2", ["s"], "W lands on 0"),
+      ("--comet 2", ["s", "restart", "e e e"], "W lands on 2"),
+      ("--comet 7", ["e s e"], "S lands on E, W lands on 2"),
+      ("--comet 16", ["w n e"], "N lands on 2, E lands on 2, W lands on 2"),
+      ("--comet 6", ["e"], "S lands on E"),
+      ("--comet 6", ["e", "b"], "E lands on B, S lands on B"),
+      ("--comet 3 --beacons", ["w"], "W lands on B"),
+      ("--comet 1", ["e n"], "S lands on 1"),
+    ]
+
+    for (arguments, input, named) in cases {
+      expect row_under_legend(arguments, input) == "  No room on the map: {named}"
+    }
+
+    expect last_reply("--comet 2", ["s"]).contains("0N")
+    expect last_reply("--comet 2", ["e e e"]).contains("2*")
+    expect last_reply("--comet 3 --beacons", ["w"]).contains("BS")
+  })
+}
+
+test "the row under the legend is blank if all four hops are drawn, or the flight has ended"
+    with scenarios {
+  with_game(() => {
+    expect row_under_legend("--comet 10", ["w n", "undo"]) == ""
+    expect row_under_legend("", ["look"]) == ""
+    expect row_under_legend("", ["e n", "s"]) == ""
+  })
+}
+
+test "on a terminal, a B in the row under the legend isn't green" with scenarios {
+  with_game(() => {
+    process = start_command("--comet 6 --beacons", has_terminal: true)
+    process.type_text("e\nquit\n")
+    expect process.wait_for_exit(1m) == 0
+    expect process.terminal_output().contains("  No room on the map: E lands on B, S lands on B")
+  })
+}
+
 const comet5_after_a_hop: [u8] = embed "../test/comet5.out"
 
 // This also fails if a change to the generator gives players a different comet 5.
