@@ -1,3 +1,4 @@
+import ./comet { Comet }
 import ./puzzle { Number, Puzzle }
 import ./samples { slab, top }
 
@@ -209,6 +210,39 @@ fn check_map(flight: Flight, marked: Face?) {
   expect journey_map(flight, marked) == globe.draw(comet, face => expected[face])
 }
 
+// Reads a face's marks from the place where the screen's map has that face.
+fn marks_shown(screen: [Text], comet: Comet, face: Face) -> Text {
+  for row, line in globe.draw(comet, other => if other == face { "??" } else { "  " }) {
+    if line.find('?') is some(column) { return "{text_at(screen, column + 2, row + 1, 2).trim()}" }
+  }
+
+  panic("the map hides no face")
+}
+
+// Each next hop is on its face, or else it's named under the map, with a mark that only its face
+// has.
+fn check_next_hops_are_found(flight: Flight, screen: [Text]) {
+  legend = screen.find_where(line => line.contains("next hop")) else panic("the map has a legend")
+  map = screen[1..legend].join("\n")
+  var named = List<Text>()
+  for direction in Direction.all {
+    after = after_hop(flight, direction) else continue
+    marks = marks_shown(screen, flight.course.terrain.comet, after.lander().spot.face)
+    name = compass(direction).0
+    if map.contains(name) {
+      expect marks.contains(name) and map.count(name) == 1
+    } else {
+      mark = marks.first_bytes(1)
+      expect map.count(mark) == 1 and "{beacon_mark}01234567NES".contains(mark)
+      named.push("{name} lands on {mark.replace("{beacon_mark}", "B")}")
+    }
+  }
+
+  expect screen[legend + 1]
+    == if named.is_empty() { "" } else { "  No room on the map: {named.join(", ")}" }
+  expect screen[legend + 2].starts_with("NEARBY SURFACE")
+}
+
 fn check_screen(flight: Flight) {
   check_panels(flight, none)
   if beacon.current(flight) is some(lit) { check_panels(flight, lit) }
@@ -222,8 +256,11 @@ fn check_panels(flight: Flight, lit: Beacon?) {
   check_forecast(flight, lit)
   check_map(flight, marked)
 
+  lines = draw(flight, lit)
+  check_next_hops_are_found(flight, lines)
+
   // No panel is written over another.
-  screen = draw(flight, lit).join("\n")
+  screen = lines.join("\n")
   ground = journey_map(flight, marked) + nearby_surface(flight, marked)
   for line in ground + six_sides(flight) + next_hop(flight, lit) {
     expect screen.contains(line.trim_end())
