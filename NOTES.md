@@ -20,6 +20,8 @@ None.
 12. The title's number is the fewest hops that win from the start that I'm flying.
 13. Choosing a side changes how the lander starts out turned, and nothing about the comet.
 14. A side with no way home is refused, and I'm told exactly the sides that would be accepted.
+15. While my flight is under way, each of the four next hops is either drawn on the map, or named
+    under it with a mark that leads me to its face, and never both.
 
 ## Other rules that a player would notice
 
@@ -53,6 +55,8 @@ None.
 - A face on the map has room for two marks. Sharp ground and the site always show, then `B`, then
   the journey's latest number there, and then the next hop's letters. So smooth ground can show
   `B0`, `B.` or `BW`.
+- The row under the legend names the hops that had no room, in the order N, E, S, W, each with the
+  first mark on its face. It's blank if there are none.
 - Once a flight has ended, no panel shows a next hop, even if bounces are left.
 - The marks are colored only on a terminal, and not if NO_COLOR is set.
 - The end of the input ends the game, with exit code 0.
@@ -68,7 +72,8 @@ None.
   hint may take back fewer.
 - The beacon's face is called "the sunny site" if it's that, or else "this face" while I'm on it.
   Only otherwise is it called `B`, marked in green on the map and nearby, and in the map's legend.
-- No other `B` is green, not even the one in the legend or in the BEACON line.
+- The nearby surface shows `[B]` on sharp ground too, since the forecast names that hop's ground.
+- No other `B` is green, not even in the legend, the row under it or the BEACON line.
 - A forecast that would reach the beacon ends in "beacon!", unless it ends in "home!".
 - Once a flight has ended, no beacon line or mark shows.
 - With beacons on, a hint leads to the beacon that's lit where its undos leave me, if that can be

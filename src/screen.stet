@@ -18,6 +18,7 @@ pub fn draw(flight: Flight, lit: Beacon? = none) -> List<Text> {
 
   top = canvas.lines().size + 1
   canvas.write(2, top - 1, legend(marked is not none))
+  canvas.write(2, top, crowded_out_hops(flight, marked))
   canvas.write(0, top + 1, "NEARBY SURFACE, north up")
   canvas.write_lines(1, top + 2, nearby_surface(flight, marked))
   canvas.write(2, top + 15, "| --- ledge   # ### wall")
@@ -75,15 +76,37 @@ pub fn goal(flight: Flight, lit: Beacon) -> Text {
 fn journey_map(flight: Flight, marked: Face? = none) -> List<Text> {
   path = path_marks(flight)
   globe.draw(flight.course.terrain.comet, face => {
-    hops =
-      Direction.all.filter(way => flight.forecast(way)?.spot.face == face).map(way => letter(way))
-    step = path.get(face) else ""
-    journey = if step == "." and not hops.is_empty() { hops.join("") } else { step + hops.join("") }
-    marks = if face == marked { "{beacon_mark}{journey}" } else { journey }
+    marks = marks_on(face, flight, path, marked)
     ground = ground_at(flight.course, face)
     if marks == "" and ground == :sunny { return "**" }
-    "{marks.first_bytes(2 - ground.map_mark.size)}{ground.map_mark}".pad_start(2)
+    "{marks}{ground.map_mark}".pad_start(2)
   })
+}
+
+// As many of a face's marks as the map has room for, beside the ground's own.
+fn marks_on(face: Face, flight: Flight, path: Map<Face, Text>, marked: Face?) -> Text {
+  hops =
+    Direction.all.filter(way => flight.forecast(way)?.spot.face == face).map(way => letter(way))
+  step = path.get(face) else ""
+  journey = if step == "." and not hops.is_empty() { hops.join("") } else { step + hops.join("") }
+  marks = if face == marked { "{beacon_mark}{journey}" } else { journey }
+  "{marks.first_bytes(2 - ground_at(flight.course, face).map_mark.size)}"
+}
+
+// Names each next hop whose letter isn't on the map, and the first mark on the face where it lands.
+fn crowded_out_hops(flight: Flight, marked: Face?) -> Text {
+  path = path_marks(flight)
+  var hops = List<Text>()
+  for way in Direction.all {
+    landing = flight.forecast(way) else continue
+    marks = marks_on(landing.spot.face, flight, path, marked)
+    if not marks.contains(letter(way)) {
+      hops.push("{letter(way)} lands on {marks.first_bytes(1)}")
+    }
+  }
+
+  // A B here only refers to the beacon's mark, so it's spelled out before it can be colored.
+  if hops.is_empty() { "" } else { paint.spell_marks("No room on the map: {hops.join(", ")}") }
 }
 
 // Numbers each landing, and dots the squares that were flown over.
