@@ -17,6 +17,14 @@ fn last_reply(arguments: Str, lines: [Str]) -> Text {
   "{played(arguments, lines.join("\n"))[before.size..]}"
 }
 
+// Everything that a game prints on a terminal, when it's given these lines and then quit.
+fn played_on_terminal(arguments: Str, input: Str) -> Text {
+  process = start_command(arguments, has_terminal: true)
+  process.type_text("{input}quit\n")
+  expect process.wait_for_exit(1m) == 0
+  process.terminal_output().utf8_lossy()
+}
+
 test "the first comet can be won, and leads to the second" with scenarios {
   with_game(() => {
     printed = played("", "e\nw\nnext\n")
@@ -67,6 +75,12 @@ test "undo takes back several hops, or all if there are fewer" with scenarios {
   })
 }
 
+test "a line may end in a carriage return and a newline, or in neither" with scenarios {
+  with_game(() => {
+    expect played("", "e\r\nw").ends_with("No route is shorter! Type next for another comet.\n")
+  })
+}
+
 test "quit ignores the lines after it" with scenarios {
   with_game(() => {
     expect played("", "help\nquit\nn\n").ends_with("stop playing\nGoodbye.\n")
@@ -95,21 +109,31 @@ test "a hint gives the next hop, or says how far to go back" with scenarios {
 test "a terminal gets color, and a pipe doesn't" with scenarios {
   with_game(() => {
     expect not played("", "").contains("\u{1b}")
+    expect played_on_terminal("", "").contains(paint.in_color("@"))
+  })
+}
 
-    process = start_command("", has_terminal: true)
-    process.type_text("quit\n")
-    expect process.wait_for_exit(1m) == 0
-    expect process.terminal_output().contains(paint.in_color("@"))
+test "on a terminal, each mark and each of the map's lines has its color" with scenarios {
+  (mark, style) = each(
+    ("*", "1;33"),  // bold yellow
+    ("^", "31"),    // red
+    ("@", "1;36"),  // bold cyan
+    ("/", "2"),     // faint
+    (`\`, "2"),
+    ("_", "2"),
+  )
+  with_game(() => {
+    count = played("", "").count(mark)
+    expect count > 0
+    expect played_on_terminal("", "").count("\u{1b}[{style}m{mark}\u{1b}[0m") == count
   })
 }
 
 test "NO_COLOR leaves a terminal without color" with scenarios {
   with_game(() => {
-    process = start_command("NO_COLOR=1", has_terminal: true)
-    process.type_text("quit\n")
-    expect process.wait_for_exit(1m) == 0
-    expect process.terminal_output().contains("@ you")
-    expect not process.terminal_output().contains("\u{1b}")
+    printed = played_on_terminal("NO_COLOR=1", "")
+    expect printed.contains("@ you")
+    expect not printed.contains("\u{1b}")
   })
 }
 
@@ -169,6 +193,17 @@ test "with no way home, the game counts the hops back to the last beacon's light
     expect beacon_lines(10, ["n e", "n"]) == [no_beacon(3)]
     expect last_reply("--comet 10 --beacons", ["n e n", "undo 3"])
       == last_reply("--comet 10 --beacons", ["look"])
+  })
+}
+
+test "a beacon stays lit until its hop, even if there's no way home" with scenarios {
+  with_game(() => {
+    expect beacon_lines(3, ["n"]) == ["BEACON: land hop 2 on B with anchor down."]
+    expect last_reply("--comet 3 --beacons", ["n", "hint"]) == """
+      Mission control sees no way home from here.
+      Undo 1 hop, and then hop west. You can be home in 3 hops.
+
+      """
   })
 }
 
@@ -247,12 +282,8 @@ test "a beacon on this face or the site has no mark" with scenarios {
 
 test "on a terminal the beacon's marks are green, and no other B is" with scenarios {
   with_game(() => {
-    process = start_command("--comet 10 --beacons", has_terminal: true)
-    process.type_text("n\nhelp\nquit\n")
-    expect process.wait_for_exit(1m) == 0
-
     // Both screens have one on the map, and the second has one nearby.
-    printed = process.terminal_output().utf8_lossy()
+    printed = played_on_terminal("--comet 10 --beacons", "n\nhelp\n")
     expect printed.count("\u{1b}[32m") == 3
     expect printed.count("\u{1b}[32mB\u{1b}[0m\u{1b}[31m^") == 2
     expect printed.count("[\u{1b}[32mB\u{1b}[0m]") == 1
@@ -338,6 +369,16 @@ test "a comet's own side, its number and next all give a comet's own start" with
   })
 }
 
+test "on the last comet, next leaves a chosen start and its flight as they were" with scenarios {
+  with_game(() => {
+    arguments = "--comet 9223372036854775807"
+    input = ["start camera", "n", "next", "look"]
+    expect last_reply(arguments, input[..1]).contains("CAMERA down: it can be done in 5 hops")
+    expect last_reply(arguments, input[..3]) == "This is the last comet.\n"
+    expect last_reply(arguments, input) == last_reply(arguments, input[..2])
+  })
+}
+
 test "a comet that's been won can be flown again, with all of its bounces" with scenarios {
   with_game(() => {
     input = ["s e s e", "start drill", "w w"]
@@ -399,6 +440,18 @@ test "a side that leaves no way to win is refused, and the flight goes on" with 
   })
 }
 
+test "a refusal and beacons leave a won flight as it was" with scenarios {
+  with_game(() => {
+    input = ["e w", "start drill", "look", "b", "undo"]
+    won = last_reply("", input[..1])
+    expect last_reply("", input[..2]).ends_with("\nSides that can win: CAMERA, LEGS.\n")
+    expect last_reply("", input[..3]) == won
+    expect last_reply("", input[..4]) == won
+    expect last_reply("", input)
+      .ends_with("\nBEACON: land hop 2 on the sunny site with LEGS down.\n{prompt}\n")
+  })
+}
+
 test "a refusal lists the sides that can win, with the comet's own and the one being flown"
     with scenarios {
   with_game(() => {
@@ -435,6 +488,7 @@ test "next hops that have no room on the map are named under it" with scenarios 
   with_game(() => {
     cases: List<(Str, List<Str>, Str)> = [
       ("--comet 10", ["w n"], "E lands on N, W lands on N"),
+      ("--comet 10", ["start antenna", "w n"], "E lands on N, W lands on N"),
       ("--comet 2", ["s"], "W lands on 0"),
       ("--comet 2", ["s", "restart", "e e e"], "W lands on 2"),
       ("--comet 7", ["e s e"], "S lands on E, W lands on 2"),
@@ -455,6 +509,33 @@ test "next hops that have no room on the map are named under it" with scenarios 
   })
 }
 
+// What one screen shows at the place where another has that label on its map.
+fn in_place_of(label: Str, reply: Str, other: Str) -> Text {
+  for row, line in reply.lines() {
+    if line.contains("/") and line.find_bytes(label) is some(column) {
+      return "{other.lines()[row][column..column + label.size]}"
+    }
+  }
+
+  panic("the map doesn't show {label}")
+}
+
+test "the beacon's mark comes before a number, and can crowd out a next hop" with scenarios {
+  with_game(() => {
+    unlit = last_reply("--comet 11", ["s"])
+    expect in_place_of("0N", unlit, last_reply("--comet 11", ["s", "b"])) == "B0"
+    expect row_under_legend("--comet 11", ["s"]) == ""
+    expect row_under_legend("--comet 11", ["s", "b"]) == "  No room on the map: N lands on B"
+  })
+}
+
+test "the beacon's mark leaves room for the path's dot" with scenarios {
+  with_game(() => {
+    lit = last_reply("--comet 7 --beacons", ["w"])
+    expect in_place_of("B.", lit, last_reply("--comet 7 --beacons", ["w", "b"])) == " ."
+  })
+}
+
 test "the row under the legend is blank if all four hops are drawn, or the flight has ended"
     with scenarios {
   with_game(() => {
@@ -466,10 +547,8 @@ test "the row under the legend is blank if all four hops are drawn, or the fligh
 
 test "on a terminal, a B in the row under the legend isn't green" with scenarios {
   with_game(() => {
-    process = start_command("--comet 6 --beacons", has_terminal: true)
-    process.type_text("e\nquit\n")
-    expect process.wait_for_exit(1m) == 0
-    expect process.terminal_output().contains("  No room on the map: E lands on B, S lands on B")
+    expect played_on_terminal("--comet 6 --beacons", "e\n")
+      .contains("  No room on the map: E lands on B, S lands on B")
   })
 }
 
