@@ -1,10 +1,4 @@
-import ./samples { slab, top }
-
-fn flown(course: Course, route: [Direction]) -> Flight {
-  var flight = Flight(course)
-  for direction in route { expect flight.hop(direction) }
-  flight
-}
+import ./samples { flown, slab, top }
 
 test "a win needs the site and the legs together" {
   expect flown(slab(top(1, 4), [], [3, 1]), [:north, :north]).status() == :won

@@ -4,6 +4,7 @@ import ./comet { Direction }
 import ./command { Command }
 import ./flight { Course, Flight }
 import ./hint
+import ./marks
 import ./orientation { Side }
 import ./puzzle { Number, Puzzle }
 import ./screen
@@ -209,7 +210,7 @@ pub fn Game.view(self) -> Text {
   lines.append(screen.draw(@flight, if shows_beacons { beacon.current(@flight) } else { none }))
   lines.push("")
 
-  flown = @flight.landings.map(landing => screen.letter(landing.direction))
+  flown = @flight.landings.map(landing => marks.letter(landing.direction))
   if not flown.is_empty() { lines.push("Your hops: {flown.join(" ")}") }
 
   if shows_beacons { lines.append(beacon_lines(@flight)) }

@@ -55,7 +55,9 @@ pub fn shows_everything(comet: Comet) -> Bool {
 }
 
 // There's room for two characters on a face.
-pub type Label = Text where it.size == 2
+pub const label_size = 2
+
+pub type Label = Text where it.size == label_size
 
 const gap = 6
 

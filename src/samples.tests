@@ -18,6 +18,13 @@ pub fn slab(site: Face, sharp: [Face], bounces: Bounces) -> Course {
   }
 }
 
+// Every hop has to be made.
+pub fn flown(course: Course, route: [Direction]) -> Flight {
+  var flight = Flight(course)
+  for direction in route { expect flight.hop(direction) }
+  flight
+}
+
 // Plays every way of going on, in the order north, east, south, west, and keeps the shortest wins.
 pub fn shortest_ways(flight: Flight) -> List<List<Direction>> {
   if flight.status() == :won { return [[]] }

@@ -2,8 +2,9 @@
 import ./beacon { Beacon }
 import ./canvas { Canvas }
 import ./comet { Direction, Face }
-import ./flight { Course, Flight }
+import ./flight { Flight }
 import ./globe
+import ./marks { BeaconPlace, MapMarks, ground_at, letter, marked_face, place_of }
 import ./nearby
 import ./orientation { Side }
 import ./paint { beacon_mark }
@@ -12,13 +13,14 @@ const panel_column = 33
 
 pub fn draw(flight: Flight, lit: Beacon? = none) -> List<Text> {
   marked = marked_face(flight, lit)
+  map_marks = MapMarks(flight, marked)
   var canvas = Canvas()
   canvas.write(0, 0, "MAP OF THE JOURNEY, from two sides that join along their outlines")
-  canvas.write_lines(2, 1, journey_map(flight, marked))
+  canvas.write_lines(2, 1, journey_map(flight, map_marks))
 
   top = canvas.lines().size + 1
   canvas.write(2, top - 1, legend(marked is not none))
-  canvas.write(2, top, crowded_out_hops(flight, marked))
+  canvas.write(2, top, crowded_out_hops(map_marks))
   canvas.write(0, top + 1, "NEARBY SURFACE, north up")
   canvas.write_lines(1, top + 2, nearby_surface(flight, marked))
   canvas.write(2, top + 15, "| --- ledge   # ### wall")
@@ -34,97 +36,25 @@ fn legend(has_beacon: Bool) -> Text {
   if has_beacon { (entries + ["B beacon"]).join("  ") } else { entries.join("   ") }
 }
 
-pub fn letter(direction: Direction) -> Text { direction.name.first_bytes(1).upper_ascii() }
-
-table Ground | map_mark: Str | nearby_mark: Str | phrase: Str {
-  smooth     | ""            | "."              | "smooth ground"
-  sharp      | "^"           | "^"              | "sharp ground"
-  sunny      | "*"           | "*"              | "the sunny site"
-}
-
-fn ground_at(course: Course, face: Face) -> Ground {
-  if face == course.site {
-    :sunny
-  } else if course.terrain.sharp.has(face) {
-    :sharp
-  } else {
-    :smooth
-  }
-}
-
-// Only a face with no better name is marked as the beacon's.
-table BeaconPlace | phrase: Str {
-  site            | "the sunny site"
-  here            | "this face"
-  marked          | "B"
-}
-
-fn place_of(flight: Flight, lit: Beacon) -> BeaconPlace {
-  if lit.face == flight.course.site { return :site }
-  if lit.face == flight.lander().spot.face { :here } else { :marked }
-}
-
-fn marked_face(flight: Flight, lit: Beacon?) -> Face? {
-  if place_of(flight, try lit) == :marked { lit?.face } else { none }
+table place_name(place: BeaconPlace) -> Str {
+  :site   => "the sunny site"
+  :here   => "this face"
+  :marked => "B"
 }
 
 // What the beacon asks the player to do.
 pub fn goal(flight: Flight, lit: Beacon) -> Text {
-  "land hop {lit.hop} on {place_of(flight, lit).phrase} with {side_name(lit.side)} down"
+  "land hop {lit.hop} on {place_name(place_of(flight, lit))} with {side_name(lit.side)} down"
 }
 
-fn journey_map(flight: Flight, marked: Face? = none) -> List<Text> {
-  path = path_marks(flight)
-  globe.draw(flight.course.terrain.comet, face => {
-    marks = marks_on(face, flight, path, marked)
-    ground = ground_at(flight.course, face)
-    if marks == "" and ground == :sunny { return "**" }
-    "{marks}{ground.map_mark}".pad_start(2)
-  })
+fn journey_map(flight: Flight, map_marks: MapMarks) -> List<Text> {
+  globe.draw(flight.course.terrain.comet, face => map_marks.label(face))
 }
 
-// As many of a face's marks as the map has room for, beside the ground's own.
-fn marks_on(face: Face, flight: Flight, path: Map<Face, Text>, marked: Face?) -> Text {
-  hops =
-    Direction.all.filter(way => flight.forecast(way)?.spot.face == face).map(way => letter(way))
-  step = path.get(face) else ""
-  journey = if step == "." and not hops.is_empty() { hops.join("") } else { step + hops.join("") }
-  marks = if face == marked { "{beacon_mark}{journey}" } else { journey }
-  "{marks.first_bytes(2 - ground_at(flight.course, face).map_mark.size)}"
-}
-
-// Names each next hop whose letter isn't on the map, and the first mark on the face where it lands.
-fn crowded_out_hops(flight: Flight, marked: Face?) -> Text {
-  path = path_marks(flight)
-  var hops = List<Text>()
-  for way in Direction.all {
-    landing = flight.forecast(way) else continue
-    marks = marks_on(landing.spot.face, flight, path, marked)
-    if not marks.contains(letter(way)) {
-      hops.push("{letter(way)} lands on {marks.first_bytes(1)}")
-    }
-  }
-
-  // A B here only refers to the beacon's mark, so it's spelled out before it can be colored.
-  if hops.is_empty() { "" } else { paint.spell_marks("No room on the map: {hops.join(", ")}") }
-}
-
-// Numbers each landing, and dots the squares that were flown over.
-fn path_marks(flight: Flight) -> Map<Face, Text> {
-  course = flight.course
-  var spot = course.start.spot, marks = Map<Face, Text>()
-  marks[spot.face] = "0"
-  for at, landing in flight.landings {
-    for _ in 0..course.bounces[at] {
-      spot = course.terrain.comet.step(spot, landing.direction)
-      if not marks.has(spot.face) { marks[spot.face] = "." }
-    }
-
-    marks[spot.face] = "{at + 1}"
-  }
-
-  marks[spot.face] = "@"
-  marks
+// The row under the legend.
+fn crowded_out_hops(map_marks: MapMarks) -> Text {
+  hops = map_marks.crowded_out().map(((hop, mark)) => "{letter(hop)} lands on {mark.symbol()}")
+  if hops.is_empty() { "" } else { "No room on the map: {hops.join(", ")}" }
 }
 
 fn nearby_surface(flight: Flight, marked: Face? = none) -> List<Text> {

@@ -1,12 +1,7 @@
 import ./comet { Comet }
+import ./flight { Course }
 import ./puzzle { Number, Puzzle }
-import ./samples { slab, top }
-
-fn flown(course: Course, route: [Direction]) -> Flight {
-  var flight = Flight(course)
-  for direction in route { _ = flight.hop(direction) }
-  flight
-}
+import ./samples { flown, slab, top }
 
 test "the six sides are named where they point" {
   expect six_sides(Flight(slab(top(1, 4), [], [1]))).map(line => line.words().list().join(" ")) == [
@@ -34,25 +29,14 @@ test "the forecast warns of a crash, and announces a win" {
     == "  N  LEGS down on the sunny site - home!"
 }
 
-test "the journey numbers each landing, and dots the squares between" {
-  marks = path_marks(flown(slab(top(1, 4), [], [3, 1, 1]), [:north, :east]))
-  expect [top(1, 0), top(1, 1), top(1, 2), top(1, 3), top(2, 3)].map(face => marks[face])
-    == ["0", ".", ".", "1", "@"]
-}
-
-test "flying over an earlier landing leaves its number on the map" {
-  marks = path_marks(flown(slab(top(1, 4), [], [3, 2, 2]), [:north, :south, :south]))
-  expect [top(1, 0), top(1, 1), top(1, 2), top(1, 3)].map(face => marks[face])
-    == ["0", "2", ".", "1"]
-}
-
 type Level = Int where 1 <= it <= 12
 
 test "the screen fits 80 columns and tells the truth" (level: Level, route: List<Direction>) {
-  flight = flown(Puzzle(level).course, route)
+  var flight = Flight(Puzzle(level).course)
+  for direction in route { _ = flight.hop(direction) }
   expect draw(flight).all(line => line.size < 80)
 
-  map = journey_map(flight).join("\n")
+  map = journey_map(flight, MapMarks(flight, none)).join("\n")
   expect map.count("@") == 1 and map.contains("*")
   expect map.count("^") == flight.course.terrain.sharp.size
 
@@ -207,7 +191,7 @@ fn check_map(flight: Flight, marked: Face?) {
   faces = comet.exposed_faces()
   expected =
     Map.of(faces, face => (face, expected_marks(flight, face, flown_over, marked).pad_start(2)))
-  expect journey_map(flight, marked) == globe.draw(comet, face => expected[face])
+  expect journey_map(flight, MapMarks(flight, marked)) == globe.draw(comet, face => expected[face])
 }
 
 // Reads a face's marks from the place where the screen's map has that face.
@@ -261,7 +245,7 @@ fn check_panels(flight: Flight, lit: Beacon?) {
 
   // No panel is written over another.
   screen = lines.join("\n")
-  ground = journey_map(flight, marked) + nearby_surface(flight, marked)
+  ground = journey_map(flight, MapMarks(flight, marked)) + nearby_surface(flight, marked)
   for line in ground + six_sides(flight) + next_hop(flight, lit) {
     expect screen.contains(line.trim_end())
   }
