@@ -43,7 +43,7 @@ pub fn trail(flight: Flight) -> List<Beacon> {
 }
 
 // A beacon stays until its hop has been made, even if it's out of reach.
-pub fn Beacon.is_current(self, flight: Flight) -> Bool { @lit_at <= flight.landings.size < @hop }
+fn Beacon.is_current(self, flight: Flight) -> Bool { @lit_at <= flight.landings.size < @hop }
 
 pub fn current(flight: Flight) -> Beacon? {
   claim if result is some(lit) { lit.was_lit_in(flight) and flight.landings.size < lit.hop }
@@ -51,8 +51,31 @@ pub fn current(flight: Flight) -> Beacon? {
     if flight.landings.size < lit.hop { result == lit }
   }
 
-  latest = try trail(flight).last()
+  current_of(trail(flight), flight)
+}
+
+fn current_of(beacons: [Beacon], flight: Flight) -> Beacon? {
+  latest = try beacons.last()
   if latest.is_current(flight) { latest } else { none }
+}
+
+// All that the player is told about a flight's beacons.
+pub data Progress {
+  verdict: Verdict?,  // on the latest hop, if it was a beacon's
+  current: Beacon?,
+  hops_since_lit: Size,  // since the latest beacon was lit, even if it's no longer current
+}
+
+pub fn progress(flight: Flight) -> Progress {
+  claim result.current == current(flight)
+
+  beacons = trail(flight)
+  latest = beacons.last() else panic("every comet has a way home from its start")
+  Progress {
+    verdict: beacons.filter_map(lit => lit.verdict(flight)).first(),
+    current: current_of(beacons, flight),
+    hops_since_lit: flight.landings.size - latest.lit_at,
+  }
 }
 
 // Returns none if the lander is home, or has no way there.

@@ -33,6 +33,7 @@ fn check_beacons(flight: Flight, edit model: Model?) {
   }
 
   expect trail(flight).filter_map(beacon => beacon.verdict(flight)) == verdicts
+  expect progress(flight).verdict == verdicts.first()
   expect current(flight).map(lit => (lit.face, lit.side, lit.hop, lit.lit_at))
     == model.map(lit => (lit.goal.spot.face, lit.goal.side_down(), lit.hop, lit.lit_at))
 }

@@ -1,4 +1,11 @@
+// These tests give a game commands, and read its replies as a player would.
 import ./samples { shortest_ways }
+import ./wording
+
+fn Game.answer(edit self, order: Command) -> Text {
+  outcome = @obey(order)
+  wording.reply(self, outcome)
+}
 
 test "no commands crash the game or overflow 80 columns" (
   orders: List<Command>,
@@ -6,20 +13,20 @@ test "no commands crash the game or overflow 80 columns" (
 ) {
   var game = Game(1, has_beacons)
   for order in orders.first_items(12) {
-    expect game.obey(order).lines().all(line => line.size < 80)
+    expect game.answer(order).lines().all(line => line.size < 80)
   }
 }
 
 test "an ending after several hops fits in 80 columns" {
   var game = Game(2)
-  expect game.obey(:hops([:east, :east, :east, :west])).lines().all(line => line.size < 80)
+  expect game.answer(:hops([:east, :east, :east, :west])).lines().all(line => line.size < 80)
 }
 
 // Plays on in every way, and checks how each reply ends. `fewest` is the comet's shortest route.
 fn check_every_ending(game: Game, fewest: Int) {
   for direction in Direction.all {
     var next = copy game
-    reply = next.obey(:hops([direction]))
+    reply = next.answer(:hops([direction]))
     status = next.flight.status()
     hops = next.flight.landings.size
     is_in_sun = next.flight.lander().spot.face == next.puzzle.course.site
@@ -45,7 +52,7 @@ test "every flight on the first two comets is told how it stands" {
 test "a comet's route wins in the hops that its title says, and hops after that are counted" {
   var game = Game(each(1..=12))
   route = copy game.puzzle.route
-  reply = game.obey(:hops(route + [:north, :north, :east]))
+  reply = game.answer(:hops(route + [:north, :north, :east]))
   expect reply.contains("it can be done in {game.flight.landings.size} hops")
   expect reply.contains("No route is shorter!")
   expect reply.ends_with("(The flight ended with 3 hops of that line left over.)")
@@ -55,7 +62,7 @@ test "a comet's route wins in the hops that its title says, and hops after that 
 fn check_same_flights(lit: Game, unlit: Game) {
   for direction in Direction.all {
     var on = copy lit, off = copy unlit
-    (shown, plain) = (on.obey(:hops([direction])), off.obey(:hops([direction])))
+    (shown, plain) = (on.answer(:hops([direction])), off.answer(:hops([direction])))
     expect on.flight == off.flight
     expect shown.lines().all(line => line.size < 80)
     expect (shown == plain) == (on.flight.status() != :tumbling)
@@ -73,7 +80,7 @@ fn check_start(edit game: Game, side: Side) {
   before = copy game
   own = before.puzzle.course
   tipped = Flight(Course { ..own, start: own.start.tipped_onto(side) })
-  reply = game.obey(:start(side))
+  reply = game.answer(:start(side))
   expect reply.lines().all(line => line.size < 80)
 
   ways = shortest_ways(tipped)
@@ -85,8 +92,8 @@ fn check_start(edit game: Game, side: Side) {
   expect game.flight == tipped
   expect reply.contains("it can be done in {way.size} hop")
   expect reply.lower_ascii().contains(", {side.name} down:") == (side != own.start.side_down())
-  expect game.obey(:hint).contains("hop {ways[0][0].name}. You can be home in {way.size} hop")
-  expect game.obey(:hops(way)).contains("No route is shorter!")
+  expect game.answer(:hint).contains("hop {ways[0][0].name}. You can be home in {way.size} hop")
+  expect game.answer(:hops(way)).contains("No route is shorter!")
 }
 
 test "each side gives the fewest hops in its title, or is refused if no route wins" {
@@ -111,14 +118,14 @@ test "every flight from a chosen start is told how it stands, with no bounce to 
 }
 
 test "each example in help is carried out whole in a new game" {
-  examples = help.lines().filter_map(line => line.cut_text("as in: ").1)
+  examples = wording.reply(Game(1), :help).lines().filter_map(line => line.cut_text("as in: ").1)
   expect not examples.is_empty()
 
   for example in examples {
     var game = Game(1)
     order = command.parse(example) else panic("help's example isn't a command: {example}")
-    reply = game.obey(order)
-    expect reply == game.view()
+    reply = game.answer(order)
+    expect reply == wording.view(game)
   }
 }
 
@@ -136,7 +143,7 @@ fn check_refusals(game: Game) {
   var accepted = List<Text>(), refusals = Map<Text, Text>()
   for (side, name) in listed_sides {
     var tried = copy game
-    reply = tried.obey(:start(side))
+    reply = tried.answer(:start(side))
     if reply.contains("{name} down at the start") {
       expect tried == game
       refusals[name] = reply
@@ -165,7 +172,7 @@ test "whatever has been played, a refusal names just the sides that start accept
   var game = Game(number, has_beacons)
   check_refusals(game)
   for order in orders.first_items(6) {
-    _ = game.obey(order)
+    _ = game.answer(order)
     check_refusals(game)
   }
 }

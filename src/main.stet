@@ -6,6 +6,7 @@ import ./command
 import ./game { Game }
 import ./paint
 import ./puzzle
+import ./wording
 
 // Bounce a lander around a comet, and reach the sunny site with its legs down.
 data Options {
@@ -22,18 +23,19 @@ fn main() -> u8 {
 }
 
 fn play(take current: Game) {
-  show(game.welcome)
-  show(current.view())
+  show(wording.welcome)
+  show(wording.view(current))
 
   var input = io.stdin()
   while input.read_line() is some(line) {
     order = command.parse(line) else {
-      show("That isn't a command. Type n, e, s or w to hop, or help for the rest.")
+      show(wording.not_a_command)
       continue
     }
 
-    show(current.obey(order))
-    if order == :quit { return }
+    outcome = current.obey(order)
+    show(wording.reply(current, outcome))
+    if outcome is :quit { return }
   }
 }
 

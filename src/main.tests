@@ -25,6 +25,9 @@ fn played_on_terminal(arguments: Str, input: Str) -> Text {
   process.terminal_output().utf8_lossy()
 }
 
+// What's printed for a comet before any hop, with beacons off.
+fn first_screen(comet: puzzle.Number) -> Text { wording.view(Game(comet)) + "\n" }
+
 test "the first comet can be won, and leads to the second" with scenarios {
   with_game(() => {
     printed = played("", "e\nw\nnext\n")
@@ -55,9 +58,8 @@ test "each way to lose is explained" with scenarios {
 
 test "undo, restart and a mistyped line all leave the first screen" with scenarios {
   with_game(() => {
-    first_screen = Game(1).view() + "\n"
     for input in ["w\nundo\n", "s n\nrestart\n", "n oops\nlook\n", "comet 3\ncomet 1\n"] {
-      expect played("", input).ends_with(first_screen)
+      expect played("", input).ends_with(first_screen(1))
     }
 
     expect played("", "undo\n").ends_with("There's no hop to take back.\n")
@@ -69,9 +71,9 @@ test "undo takes back several hops, or all if there are fewer" with scenarios {
     expect last_reply("--comet 10", ["n w n", "u 2"]) == last_reply("--comet 10", ["n"])
     expect last_reply("--comet 10", ["n", "undo 0"]).starts_with("That isn't a command.")
     expect last_reply("--comet 10", ["n", "undo 0", "look"]) == last_reply("--comet 10", ["n"])
-    expect last_reply("--comet 10", ["n w n", "u 2", "undo 9"]) == Game(10).view() + "\n"
+    expect last_reply("--comet 10", ["n w n", "u 2", "undo 9"]) == first_screen(10)
     expect last_reply("--comet 10", ["n", "undo 9", "undo 2"]) == "There's no hop to take back.\n"
-    expect last_reply("", ["e w", "undo 2"]) == Game(1).view() + "\n"
+    expect last_reply("", ["e w", "undo 2"]) == first_screen(1)
   })
 }
 
@@ -320,7 +322,7 @@ test "another side down turns the lander, and leaves the ground as it was" with 
     expect reply.lines()[1]
       == "=== COMET 10, antenna down: it can be done in 5 hops ======================="
     expect sides_shown(reply) == "drill battery LEGS CAMERA anchor antenna"
-    expect ground_shown(reply) == ground_shown(Game(10).view())
+    expect ground_shown(reply) == ground_shown(first_screen(10))
   })
 }
 
@@ -361,11 +363,11 @@ test "a comet's own side, its number and next all give a comet's own start" with
   with_game(() => {
     for (line, comet) in [("start anchor", 10), ("comet 10", 10), ("next", 11)] {
       reply = last_reply("--comet 10", ["start antenna", line])
-      expect reply == Game(comet).view() + "\n"
+      expect reply == first_screen(comet)
       expect reply.contains("=== COMET {comet}: it can be done in 6 hops =")
     }
 
-    expect last_reply("--comet 10", ["n", "start anchor"]) == Game(10).view() + "\n"
+    expect last_reply("--comet 10", ["n", "start anchor"]) == first_screen(10)
   })
 }
 

@@ -4,7 +4,7 @@ import ./canvas { Canvas }
 import ./comet { Direction, Face }
 import ./flight { Flight }
 import ./globe
-import ./marks { BeaconPlace, MapMarks, ground_at, letter, marked_face, place_of }
+import ./marks { MapMarks, ground_at, letter, marked_face }
 import ./nearby
 import ./orientation { Side }
 import ./paint { beacon_mark }
@@ -34,17 +34,6 @@ fn legend(has_beacon: Bool) -> Text {
     "@ you", "* sunny site", "^ sharp", "0 1 2 . your path", "N E S W next hop",
   ]
   if has_beacon { (entries + ["B beacon"]).join("  ") } else { entries.join("   ") }
-}
-
-table place_name(place: BeaconPlace) -> Str {
-  :site   => "the sunny site"
-  :here   => "this face"
-  :marked => "B"
-}
-
-// What the beacon asks the player to do.
-pub fn goal(flight: Flight, lit: Beacon) -> Text {
-  "land hop {lit.hop} on {place_name(place_of(flight, lit))} with {side_name(lit.side)} down"
 }
 
 fn journey_map(flight: Flight, map_marks: MapMarks) -> List<Text> {
