@@ -4,7 +4,7 @@ import ./wording
 
 fn Game.answer(edit self, order: Command) -> Text {
   outcome = @obey(order)
-  wording.reply(self, outcome)
+  wording.reply(self, outcome).text
 }
 
 test "no commands crash the game or overflow 80 columns" (
@@ -118,14 +118,15 @@ test "every flight from a chosen start is told how it stands, with no bounce to 
 }
 
 test "each example in help is carried out whole in a new game" {
-  examples = wording.reply(Game(1), :help).lines().filter_map(line => line.cut_text("as in: ").1)
+  examples =
+    wording.reply(Game(1), :help).text.lines().filter_map(line => line.cut_text("as in: ").1)
   expect not examples.is_empty()
 
   for example in examples {
     var game = Game(1)
     order = command.parse(example) else panic("help's example isn't a command: {example}")
     reply = game.answer(order)
-    expect reply == wording.view(game)
+    expect reply == wording.view(game).text
   }
 }
 

@@ -7,6 +7,7 @@
 //     \/___/
 import ./canvas { Canvas }
 import ./comet { Comet, Face }
+import ./paint { Styled }
 import ./space { Axis, Point }
 
 type Hemisphere = near | far
@@ -57,12 +58,12 @@ pub fn shows_everything(comet: Comet) -> Bool {
 // There's room for two characters on a face.
 pub const label_size = 2
 
-pub type Label = Text where it.size == label_size
+pub type Label = Styled where it.text.size == label_size
 
 const gap = 6
 
 // Draws the hemispheres side by side. They share an outline, as mirror images of each other.
-pub fn draw(comet: Comet, label: fn(Face) -> Label) -> List<Text> {
+pub fn draw(comet: Comet, label: fn(Face) -> Label) -> Canvas {
   require not comet.cubes.is_empty()
 
   faces = comet.exposed_faces()
@@ -82,10 +83,10 @@ pub fn draw(comet: Comet, label: fn(Face) -> Label) -> List<Text> {
   for at, outline in outlines {
     column = (outline[0].column + outline[2].column) / 2
     row = (outline[0].row + outline[2].row) / 2
-    canvas.write(column - 1, row, label(faces[at]))
+    canvas.write_styled(column - 1, row, label(faces[at]))
   }
 
-  canvas.lines()
+  canvas
 }
 
 // Gives the places of each face's corners on the canvas.

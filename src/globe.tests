@@ -1,8 +1,10 @@
+import ./canvas { lines_of }
 import ./comet { Spot }
 import ./puzzle { Number, Puzzle }
 
 fn name_of(face: Face) -> Label {
-  "{if face.up.name.starts_with("plus") { "+" } else { "-" }}{face.up.name.last_bytes(1)}"
+  sign = if face.up.name.starts_with("plus") { "+" } else { "-" }
+  paint.unmarked("{sign}{face.up.name.last_bytes(1)}")
 }
 
 fn with_cube(take comet: Comet, x: Int, y: Int, z: Int) -> Comet {
@@ -11,7 +13,7 @@ fn with_cube(take comet: Comet, x: Int, y: Int, z: Int) -> Comet {
 }
 
 test "a lone cube shows three faces in each hemisphere" {
-  expect draw(Comet.block(1, 1, 1), name_of) == [
+  expect lines_of(draw(Comet.block(1, 1, 1), name_of)) == [
     `  ____          ____`,
     ` /\ +z\        /\ -y\`,
     `/+x\___\      /-x\___\`,

@@ -4,7 +4,7 @@ import io
 import terminal
 import ./command
 import ./game { Game }
-import ./paint
+import ./paint { Styled, unmarked }
 import ./puzzle
 import ./wording
 
@@ -23,13 +23,13 @@ fn main() -> u8 {
 }
 
 fn play(take current: Game) {
-  show(wording.welcome)
+  show(unmarked(wording.welcome))
   show(wording.view(current))
 
   var input = io.stdin()
   while input.read_line() is some(line) {
     order = command.parse(line) else {
-      show(wording.not_a_command)
+      show(unmarked(wording.not_a_command))
       continue
     }
 
@@ -39,7 +39,7 @@ fn play(take current: Game) {
   }
 }
 
-fn show(text: Str) {
+fn show(styled: Styled) {
   has_color = terminal.palette(:output) is not (:plain | :no_color)
-  Console.print(if has_color { paint.in_color(text) } else { paint.spell_marks(text) })
+  if has_color { Console.print(paint.in_color(styled)) } else { Console.print(styled.text) }
 }

@@ -26,7 +26,7 @@ fn played_on_terminal(arguments: Str, input: Str) -> Text {
 }
 
 // What's printed for a comet before any hop, with beacons off.
-fn first_screen(comet: puzzle.Number) -> Text { wording.view(Game(comet)) + "\n" }
+fn first_screen(comet: puzzle.Number) -> Text { wording.view(Game(comet)).text + "\n" }
 
 test "the first comet can be won, and leads to the second" with scenarios {
   with_game(() => {
@@ -111,7 +111,7 @@ test "a hint gives the next hop, or says how far to go back" with scenarios {
 test "a terminal gets color, and a pipe doesn't" with scenarios {
   with_game(() => {
     expect not played("", "").contains("\u{1b}")
-    expect played_on_terminal("", "").contains(paint.in_color("@"))
+    expect played_on_terminal("", "").contains(paint.in_color(unmarked("@")))
   })
 }
 

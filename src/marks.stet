@@ -3,7 +3,7 @@ import ./beacon { Beacon }
 import ./comet { Direction, Face }
 import ./flight { Course, Flight }
 import ./globe
-import ./paint { beacon_mark }
+import ./paint { beacon_mark, unmarked }
 
 pub table Ground | map_mark: Str | nearby_mark: Str | phrase: Str {
   smooth         | ""            | "."              | "smooth ground"
@@ -43,7 +43,7 @@ pub type Mark =
 
 pub fn Mark.symbol(self) -> Text {
   match self {
-    :beacon => "B"
+    :beacon => beacon_mark().text
     :lander => "@"
     :stop(made) => "{made}"
     :next_hop(direction) => letter(direction)
@@ -119,8 +119,8 @@ pub fn MapMarks.label(self, face: Face) -> globe.Label {
   ground = ground_at(@course, face)
 
   // The site fills its face when nothing else needs the room, so that it's easy to find.
-  if shown.is_empty() and ground == :sunny { return ground.map_mark.repeat(globe.label_size) }
-
-  symbols = shown.map(mark => if mark == :beacon { "{beacon_mark}" } else { mark.symbol() })
-  "{symbols.join("")}{ground.map_mark}".pad_start(globe.label_size)
+  filler = if shown.is_empty() and ground == :sunny { ground.map_mark } else { " " }
+  unused = globe.label_size - shown.size - ground.map_mark.size
+  drawn = shown.map(mark => if mark == :beacon { beacon_mark() } else { unmarked(mark.symbol()) })
+  paint.join([unmarked(filler.repeat(unused))] + drawn + [unmarked(ground.map_mark)])
 }

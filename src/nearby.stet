@@ -1,21 +1,22 @@
 // Draws the ground around the lander as if it were peeled off the comet and laid flat.
 import ./canvas { Canvas }
 import ./comet { Comet, Direction, Face, Fold, Spot }
+import ./paint { Styled }
 
 // As far as the longest bounce.
 const reach = 3
 
 // There's room for three characters on a square.
-pub type Label = Text where it.size == 3
+pub type Label = Styled where it.text.size == 3
 
 // North is at the top. `label` is given each face, and how far east and south of the middle it is.
-pub fn draw(comet: Comet, middle: Spot, label: fn(Face, Int, Int) -> Label) -> List<Text> {
+pub fn draw(comet: Comet, middle: Spot, label: fn(Face, Int, Int) -> Label) -> Canvas {
   squares = unfold(comet, middle)
   var canvas = Canvas()
   for (east, south), spot in squares {
     column = 4 * (east + reach)
     row = 2 * (south + reach)
-    canvas.write(column, row, label(spot.face, east, south))
+    canvas.write_styled(column, row, label(spot.face, east, south))
     if squares.has((east + 1, south)) {
       canvas.write(column + 3, row, between_columns(comet.fold(spot, :east)))
     }
@@ -25,7 +26,7 @@ pub fn draw(comet: Comet, middle: Spot, label: fn(Face, Int, Int) -> Label) -> L
     }
   }
 
-  canvas.lines()
+  canvas
 }
 
 table between_columns(fold: Fold) -> Str {

@@ -1,4 +1,5 @@
 import random
+import ./canvas { lines_of }
 import ./shape { Span }
 import ./space { Axis, Point }
 
@@ -7,26 +8,25 @@ test "a stair is unfolded with its ledges and its wall, and torn at its corners"
   for x in 0..2 { comet.cubes.add(Point { x, y: 1, z: 1 }) }
 
   middle = Spot(Face { cube: Point { x: 0, y: 0, z: 0 }, up: :plus_z }, :plus_y)
-  expect draw(comet, middle, (_, east, south) => if (east, south) == (0, 0) {
-    " @ "
-  } else {
-    " . "
+  picture = draw(comet, middle, (_, east, south) => {
+    paint.unmarked(if (east, south) == (0, 0) { " @ " } else { " . " })
   })
-    == [
-      "             .   .",
-      "            --- ---",
-      "             .   .",
-      "            --- ---",
-      "             .   .",
-      "            ### ###",
-      " .   . | . | @   . | . | .",
-      "            --- ---",
-      "             .   .",
-      "            --- ---",
-      "             .   .",
-      "",
-      "             .   .",
-    ]
+
+  expect lines_of(picture) == [
+    "             .   .",
+    "            --- ---",
+    "             .   .",
+    "            --- ---",
+    "             .   .",
+    "            ### ###",
+    " .   . | . | @   . | . | .",
+    "            --- ---",
+    "             .   .",
+    "            --- ---",
+    "             .   .",
+    "",
+    "             .   .",
+  ]
 }
 
 test "squares that are drawn side by side are a step apart" (seed: Int, span: Span) {

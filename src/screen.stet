@@ -7,25 +7,25 @@ import ./globe
 import ./marks { MapMarks, ground_at, letter, marked_face }
 import ./nearby
 import ./orientation { Side }
-import ./paint { beacon_mark }
+import ./paint { beacon_mark, unmarked }
 
 const panel_column = 33
 
-pub fn draw(flight: Flight, lit: Beacon? = none) -> List<Text> {
+pub fn draw(flight: Flight, lit: Beacon? = none) -> Canvas {
   marked = marked_face(flight, lit)
   map_marks = MapMarks(flight, marked)
   var canvas = Canvas()
   canvas.write(0, 0, "MAP OF THE JOURNEY, from two sides that join along their outlines")
-  canvas.write_lines(2, 1, journey_map(flight, map_marks))
+  canvas.paste(2, 1, journey_map(flight, map_marks))
 
-  top = canvas.lines().size + 1
+  top = canvas.height() + 1
   canvas.write(2, top - 1, legend(marked is not none))
   canvas.write(2, top, crowded_out_hops(map_marks))
   canvas.write(0, top + 1, "NEARBY SURFACE, north up")
-  canvas.write_lines(1, top + 2, nearby_surface(flight, marked))
+  canvas.paste(1, top + 2, nearby_surface(flight, marked))
   canvas.write(2, top + 15, "| --- ledge   # ### wall")
   canvas.write_lines(panel_column, top + 1, six_sides(flight) + [""] + next_hop(flight, lit))
-  canvas.lines()
+  canvas
 }
 
 // The entries close up to make room for the beacon's.
@@ -36,7 +36,7 @@ fn legend(has_beacon: Bool) -> Text {
   if has_beacon { (entries + ["B beacon"]).join("  ") } else { entries.join("   ") }
 }
 
-fn journey_map(flight: Flight, map_marks: MapMarks) -> List<Text> {
+fn journey_map(flight: Flight, map_marks: MapMarks) -> Canvas {
   globe.draw(flight.course.terrain.comet, face => map_marks.label(face))
 }
 
@@ -46,22 +46,19 @@ fn crowded_out_hops(map_marks: MapMarks) -> Text {
   if hops.is_empty() { "" } else { "No room on the map: {hops.join(", ")}" }
 }
 
-fn nearby_surface(flight: Flight, marked: Face? = none) -> List<Text> {
+fn nearby_surface(flight: Flight, marked: Face? = none) -> Canvas {
   bounce = if flight.status() == :tumbling { flight.bounces_left().first() } else { none }
   nearby.draw(flight.course.terrain.comet, flight.lander().spot, (face, east, south) => {
     ground = ground_at(flight.course, face)
-    if east == 0 and south == 0 { return " @{ground.map_mark}".pad_end(3) }
+    if east == 0 and south == 0 { return unmarked(" @{ground.map_mark}".pad_end(3)) }
 
     is_landing = east * south == 0 and bounce == (east + south).abs()
     if face == marked {
-      return if is_landing {
-        "[{beacon_mark}]"
-      } else {
-        " {beacon_mark}{ground.map_mark}".pad_end(3)
-      }
+      (left, right) = if is_landing { ("[", "]") } else { (" ", ground.map_mark) }
+      return paint.join([unmarked(left), beacon_mark(), unmarked(right.pad_end(1))])
     }
 
-    if is_landing { "[{ground.nearby_mark}]" } else { " {ground.nearby_mark} " }
+    unmarked(if is_landing { "[{ground.nearby_mark}]" } else { " {ground.nearby_mark} " })
   })
 }
 

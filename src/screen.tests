@@ -1,3 +1,4 @@
+import ./canvas { green_places, lines_of }
 import ./comet { Comet }
 import ./flight { Course }
 import ./puzzle { Number, Puzzle }
@@ -34,9 +35,9 @@ type Level = Int where 1 <= it <= 12
 test "the screen fits 80 columns and tells the truth" (level: Level, route: List<Direction>) {
   var flight = Flight(Puzzle(level).course)
   for direction in route { _ = flight.hop(direction) }
-  expect draw(flight).all(line => line.size < 80)
+  expect lines_of(draw(flight)).all(line => line.size < 80)
 
-  map = journey_map(flight, MapMarks(flight, none)).join("\n")
+  map = lines_of(journey_map(flight, MapMarks(flight, none))).join("\n")
   expect map.count("@") == 1 and map.contains("*")
   expect map.count("^") == flight.course.terrain.sharp.size
 
@@ -65,6 +66,18 @@ fn text_at(lines: [Text], column: Int, row: Int, width: Int) -> Text {
   "{lines[row].pad_end(80)[column..column + width]}"
 }
 
+// The column and row of each B, in reading order.
+fn places_of_b(lines: [Text]) -> List<(Int, Int)> {
+  var places = List<(Int, Int)>()
+  for row, line in lines {
+    for column, byte in line.bytes {
+      if byte == 'B' { places.push((column, row)) }
+    }
+  }
+
+  places
+}
+
 table compass(direction: Direction) -> (Str, Int, Int) {
   :north => ("N", 0, -1)
   :east  => ("E", 1, 0)
@@ -74,7 +87,8 @@ table compass(direction: Direction) -> (Str, Int, Int) {
 
 fn check_nearby_surface(flight: Flight, marked: Face?) {
   course = flight.course
-  lines = nearby_surface(flight, marked)
+  picture = nearby_surface(flight, marked)
+  lines = lines_of(picture)
   here = flight.lander().spot
   expect text_at(lines, 12, 6, 3) == " @{mark_of(course, here.face, " ")}"
   expect lines.join("").count("[") == if flight.status() == :tumbling { 4 } else { 0 }
@@ -92,7 +106,7 @@ fn check_nearby_surface(flight: Flight, marked: Face?) {
       }
 
       spot = course.terrain.comet.step(spot, direction)
-      mark = if spot.face == marked { "{beacon_mark}" } else { mark_of(course, spot.face, ".") }
+      mark = if spot.face == marked { "B" } else { mark_of(course, spot.face, ".") }
       beside = if spot.face == marked { mark_of(course, spot.face, " ") } else { " " }
       expect text_at(lines, 12 + 4 * east * squares, 6 + 2 * south * squares, 3)
         == if landing == spot { "[{mark}]" } else { " {mark}{beside}" }
@@ -100,17 +114,12 @@ fn check_nearby_surface(flight: Flight, marked: Face?) {
   }
 
   // The beacon is marked off the four arms too, and on no other face.
-  expected = nearby.draw(course.terrain.comet, here, (face, _, _) => if face == marked {
-    " B "
-  } else {
-    " . "
+  expected = nearby.draw(course.terrain.comet, here, (face, _, _) => {
+    unmarked(if face == marked { " B " } else { " . " })
   })
 
-  for row, line in expected {
-    for column in 0..28 {
-      expect (text_at(lines, column, row, 1) == "{beacon_mark}") == (line.get(column) == 'B')
-    }
-  }
+  expect places_of_b(lines) == places_of_b(lines_of(expected))
+  expect green_places(picture) == places_of_b(lines)
 }
 
 fn check_forecast(flight: Flight, lit: Beacon?) {
@@ -170,7 +179,7 @@ fn expected_marks(flight: Flight, face: Face, flown_over: Set<Face>, marked: Fac
   }
 
   if marks == "" and flown_over.has(face) { marks = "." }
-  if face == marked { marks = "{beacon_mark}{marks}" }
+  if face == marked { marks = "B{marks}" }
 
   ground = mark_of(flight.course, face, "")
   if marks == "" and ground == "*" { return "**" }
@@ -191,12 +200,15 @@ fn check_map(flight: Flight, marked: Face?) {
   faces = comet.exposed_faces()
   expected =
     Map.of(faces, face => (face, expected_marks(flight, face, flown_over, marked).pad_start(2)))
-  expect journey_map(flight, MapMarks(flight, marked)) == globe.draw(comet, face => expected[face])
+  map = journey_map(flight, MapMarks(flight, marked))
+  expect lines_of(map) == lines_of(globe.draw(comet, face => unmarked(expected[face])))
+  expect green_places(map) == places_of_b(lines_of(map))
 }
 
 // Reads a face's marks from the place where the screen's map has that face.
 fn marks_shown(screen: [Text], comet: Comet, face: Face) -> Text {
-  for row, line in globe.draw(comet, other => if other == face { "??" } else { "  " }) {
+  map = globe.draw(comet, other => unmarked(if other == face { "??" } else { "  " }))
+  for row, line in lines_of(map) {
     if line.find('?') is some(column) { return "{text_at(screen, column + 2, row + 1, 2).trim()}" }
   }
 
@@ -217,8 +229,8 @@ fn check_next_hops_are_found(flight: Flight, screen: [Text]) {
       expect marks.contains(name) and map.count(name) == 1
     } else {
       mark = marks.first_bytes(1)
-      expect map.count(mark) == 1 and "{beacon_mark}01234567NES".contains(mark)
-      named.push("{name} lands on {mark.replace("{beacon_mark}", "B")}")
+      expect map.count(mark) == 1 and "B01234567NES".contains(mark)
+      named.push("{name} lands on {mark}")
     }
   }
 
@@ -240,15 +252,21 @@ fn check_panels(flight: Flight, lit: Beacon?) {
   check_forecast(flight, lit)
   check_map(flight, marked)
 
-  lines = draw(flight, lit)
+  canvas = draw(flight, lit)
+  lines = lines_of(canvas)
   check_next_hops_are_found(flight, lines)
 
   // No panel is written over another.
   screen = lines.join("\n")
-  ground = journey_map(flight, MapMarks(flight, marked)) + nearby_surface(flight, marked)
+  map = journey_map(flight, MapMarks(flight, marked))
+  ground = lines_of(map) + lines_of(nearby_surface(flight, marked))
   for line in ground + six_sides(flight) + next_hop(flight, lit) {
     expect screen.contains(line.trim_end())
   }
+
+  // The marks on those two panels are green, and nothing else is.
+  expect green_places(canvas).size == places_of_b(ground).size
+  expect green_places(canvas).all(((column, row)) => text_at(lines, column, row, 1) == "B")
 
   expect screen.contains("B beacon") == (marked is not none)
   expect screen.lines().all(line => line.size < 80)
@@ -287,5 +305,5 @@ test "the nearby surface shows no next hop after a crash or a win, though bounce
     flown(slab(top(1, 4), [top(1, 1)], [1, 1]), [:north]),
     flown(slab(top(1, 4), [], [2, 2, 1]), [:north, :north]),
   )
-  expect not nearby_surface(flight).join("").contains("[")
+  expect not lines_of(nearby_surface(flight)).join("").contains("[")
 }

@@ -1,4 +1,6 @@
+import ./canvas { lines_of }
 import ./comet { Direction, Spot }
+import ./paint { unmarked }
 import ./puzzle { Puzzle }
 import ./space { Axis }
 
@@ -11,10 +13,13 @@ fn carved(seed: Int, span: Span, chips: u8) -> Comet {
 test "the map shows each face of a carved comet once" (seed: Int, span: Span, chips: u8) {
   comet = carved(seed, span, chips)
   faces = comet.exposed_faces()
-  picture = globe.draw(comet, face => (faces.find(face) else panic("it's exposed")).hex(2))
-  labels = picture.flat_map(
-    line => line.split_in(drawing).filter(word => word != "").map(word => "{word}")
-  )
+  picture = globe.draw(comet, face => {
+    at = faces.find(face) else panic("it's exposed")
+    unmarked(at.hex(2))
+  })
+
+  labels = lines_of(picture)
+    .flat_map(line => line.split_in(drawing).filter(word => word != "").map(word => "{word}"))
   expect labels.sorted() == List.filled_by(faces.size, at => at.hex(2))
 }
 

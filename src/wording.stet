@@ -5,6 +5,7 @@ import ./game { Game, Outcome }
 import ./hint { Hint }
 import ./marks
 import ./orientation { Side }
+import ./paint { Styled, unmarked }
 import ./screen { side_name }
 
 pub const welcome = """
@@ -46,18 +47,20 @@ const help = """
 pub const not_a_command = "That isn't a command. Type n, e, s or w to hop, or help for the rest."
 
 // `game` is as the command left it.
-pub fn reply(game: Game, outcome: Outcome) -> Text {
+pub fn reply(game: Game, outcome: Outcome) -> Styled {
   match outcome {
     :done => view(game)
-    :cut_short(hops) =>
-      "{view(game)}\n(The flight ended with {count_hops(hops)} of that line left over.)"
-    :already_over => "This flight is over. Type undo, restart or next."
-    :nothing_to_undo => "There's no hop to take back."
-    :refused(side, winnable) => refusal(side, winnable)
-    :hint(tip) => advice(tip)
-    :no_next_comet => "This is the last comet."
-    :help => help
-    :quit => "Goodbye."
+    :cut_short(hops) => {
+      note = "\n(The flight ended with {count_hops(hops)} of that line left over.)"
+      paint.join([view(game), unmarked(note)])
+    }
+    :already_over => unmarked("This flight is over. Type undo, restart or next.")
+    :nothing_to_undo => unmarked("There's no hop to take back.")
+    :refused(side, winnable) => unmarked(refusal(side, winnable))
+    :hint(tip) => unmarked(advice(tip))
+    :no_next_comet => unmarked("This is the last comet.")
+    :help => unmarked(help)
+    :quit => unmarked("Goodbye.")
   }
 }
 
@@ -81,21 +84,19 @@ fn advice(tip: Hint) -> Text {
 }
 
 // The whole screen, from the title to the prompt.
-pub fn view(game: Game) -> Text {
+pub fn view(game: Game) -> Styled {
   flight = game.flight
   shows_beacons = game.has_beacons and flight.status() == :tumbling
   beacons = if shows_beacons { beacon.progress(flight) } else { none }
 
-  var lines: List<Text> = ["", title(game)]
-  lines.append(screen.draw(flight, beacons?.current))
-  lines.push("")
-
+  var below = List<Text>()
   flown = flight.landings.map(landing => marks.letter(landing.direction))
-  if not flown.is_empty() { lines.push("Your hops: {flown.join(" ")}") }
+  if not flown.is_empty() { below.push("Your hops: {flown.join(" ")}") }
+  if beacons is some(progress) { below.append(beacon_lines(flight, progress)) }
+  below.push(prompt(game))
 
-  if beacons is some(progress) { lines.append(beacon_lines(flight, progress)) }
-  lines.push(prompt(game))
-  lines.join("\n")
+  panels = screen.draw(flight, beacons?.current).styled()
+  paint.join([unmarked("\n{title(game)}\n"), panels, unmarked("\n\n{below.join("\n")}")])
 }
 
 fn title(game: Game) -> Text {
