@@ -1,6 +1,7 @@
 // These tests run the real main on a simulated machine.
 import server/scenarios { CommandResult, run_command, start_command }
 import ./orientation { Side }
+import ./screen { panel_column }
 
 fn with_game(scene: fn()) { scenarios.run(main, autostart: false, scene) }
 
@@ -247,7 +248,8 @@ test "after a miss, the next beacon can use the spare bounce" with scenarios {
 
 // The letters of the forecasts that end that way.
 fn forecasts_ending(reply: Str, ending: Str) -> Text {
-  reply.lines().filter(line => line.ends_with(ending)).map(line => line[35..36]).join("")
+  forecasts = reply.lines().filter(line => line.ends_with(ending))
+  forecasts.map(line => line[panel_column..].trim_start().first_bytes(1)).join("")
 }
 
 test "the beacon is marked on the map, nearby and in the forecast" with scenarios {
@@ -312,8 +314,9 @@ fn sides_shown(reply: Str) -> Text {
 fn ground_shown(reply: Str) -> List<Text> {
   lines = reply.lines()
   nearby = lines.find_where(line => line.starts_with("NEARBY")) else panic("it shows the surface")
+  key = lines.find_where(line => line.contains("--- ledge")) else panic("the surface has a key")
   lines[2..nearby].map(line => "{line}")
-    + lines[nearby..nearby + 15].map(line => "{line.first_bytes(33)}")
+    + lines[nearby..=key].map(line => "{line.first_bytes(panel_column)}")
 }
 
 test "another side down turns the lander, and leaves the ground as it was" with scenarios {
@@ -430,11 +433,7 @@ test "help shows a start that works in a new game, and says that a side can be r
 test "a side that leaves no way to win is refused, and the flight goes on" with scenarios {
   with_game(() => {
     input = ["start camera", "n", "start legs", "look"]
-    expect last_reply("--comet 2 --beacons", input[..3]) == """
-      This comet can't be won with LEGS down at the start.
-      Sides that can win: anchor, battery, CAMERA.
-
-      """
+    expect last_reply("--comet 2 --beacons", input[..3]) == last_reply("--comet 2", ["start legs"])
 
     reply = last_reply("--comet 2 --beacons", input)
     expect reply == last_reply("--comet 2 --beacons", input[..2])

@@ -9,7 +9,8 @@ import ./nearby
 import ./orientation { Side }
 import ./paint { beacon_mark, unmarked }
 
-const panel_column = 33
+// The six sides and the forecast begin here, to the right of the nearby surface.
+pub const panel_column = 33
 
 pub fn draw(flight: Flight, lit: Beacon? = none) -> Canvas {
   marked = marked_face(flight, lit)
