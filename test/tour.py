@@ -1,12 +1,15 @@
 #!/usr/bin/env python3
-# Wins the first 2,000 comets in the built program, by asking for each hop over a pipe. Then it
-# wins the first 200 again with beacons on, and reaches each one. Last, it does that on the first 50
-# with each side down, and checks that each refusal lists the sides that it won with.
+# Takes three tours of the comets in the built program, talking to one game over a pipe.
 import os
 import re
 import signal
 import subprocess
 import time
+
+SIDES = ["anchor", "antenna", "battery", "CAMERA", "drill", "LEGS"]  # as a refusal lists them
+
+# How many of its six sides each comet refuses. The rest of the first 50 refuse none.
+REFUSALS_BY_COMET = {1: 4, 2: 3, 3: 2, 4: 1, 5: 1, 6: 4, 35: 1}
 
 signal.alarm(300)  # An answer that was never flushed would hang this script.
 game = subprocess.Popen(
@@ -23,6 +26,20 @@ def ask(command, pattern):
     raise SystemExit(f"the game ended while answering {command!r}")
 
 
+def visit(number):
+    """Goes to a comet, and returns the number of hops in its title."""
+    return int(ask(f"comet {number}", rf"COMET {number}: it can be done in (\d+) hops")[1])
+
+
+def follow_hints(flight, hops):
+    """Follows hints home, and expects each to count the hops that are left."""
+    for left in range(hops, 0, -1):
+        hint = ask("hint", r"Mission control (?:says: hop (\w+)\. You can be home in (\d+))?")
+        assert hint[2] == str(left), f"{flight}: {hint.string}"
+        ending = ask(hint[1], "Which way|TOUCHDOWN|CRUNCH|OUT OF BOUNCES")[0]
+        assert ending == ("TOUCHDOWN" if left == 1 else "Which way"), f"{flight}: {ending}"
+
+
 def follow_beacons(flight, hops):
     """Follows hints home in that many hops, and expects to reach each beacon."""
     for made in range(1, hops + 1):
@@ -35,41 +52,57 @@ def follow_beacons(flight, hops):
         assert line.startswith(expected), f"{flight}, hop {made}: {line}"
 
 
-slowest = 0
-for number in range(1, 2001):
-    started = time.monotonic()
-    hops = int(ask(f"comet {number}", rf"COMET {number}: it can be done in (\d+) hops")[1])
-    slowest = max(slowest, time.monotonic() - started)
-    for left in range(hops, 0, -1):
-        hint = ask("hint", r"Mission control (?:says: hop (\w+)\. You can be home in (\d+))?")
-        assert hint[2] == str(left), f"comet {number}: {hint.string}"
-        ending = ask(hint[1], "Which way|TOUCHDOWN|CRUNCH|OUT OF BOUNCES")[0]
-        assert ending == ("TOUCHDOWN" if left == 1 else "Which way"), f"comet {number}: {ending}"
+def tour_by_hints(comets):
+    """Wins each comet in the hops that its title gives."""
+    slowest = 0
+    for number in range(1, comets + 1):
+        started = time.monotonic()
+        hops = visit(number)
+        slowest = max(slowest, time.monotonic() - started)
+        follow_hints(f"comet {number}", hops)
 
-ask("beacons", "TOUCHDOWN")
-for number in range(1, 201):
-    hops = int(ask(f"comet {number}", rf"COMET {number}: it can be done in (\d+) hops")[1])
-    follow_beacons(f"comet {number}", hops)
+    print(f"the slowest comet took {slowest * 1000:.0f} ms to make")
 
-refused = []
-for number in range(1, 51):
+
+def tour_by_beacons(comets):
+    """Wins each comet by way of its beacons, which have to be on."""
+    for number in range(1, comets + 1):
+        follow_beacons(f"comet {number}", visit(number))
+
+
+def try_every_side(number):
+    """Wins by beacons with each side down, and expects each refusal to list the sides that won.
+
+    Returns how many sides were refused.
+    """
     ask(f"comet {number}", "Which way")
     won, advice = [], []
-    for side in ["anchor", "antenna", "battery", "CAMERA", "drill", "LEGS"]:
+    for side in SIDES:
         answer = ask(f"start {side}", rf"it can be done in (\d+) hop|can't be won with {side}")
         if answer[1]:
             follow_beacons(f"comet {number}, {side} down", int(answer[1]))
             won.append(side)
         else:
             assert answer.string.endswith(" down at the start.\n"), answer.string
-            refused.append(number)
             advice.append(game.stdout.readline())
 
     for line in advice:
         assert line == f"Sides that can win: {', '.join(won)}.\n", f"comet {number}: {line}"
 
-assert refused == [1, 1, 1, 1, 2, 2, 2, 3, 3, 4, 5, 6, 6, 6, 6, 35], refused
+    return len(advice)
+
+
+def tour_of_sides(comets):
+    """Starts each comet with each side down. Beacons have to be on."""
+    for number in range(1, comets + 1):
+        refused = try_every_side(number)
+        assert refused == REFUSALS_BY_COMET.get(number, 0), f"comet {number}: {refused} refused"
+
+
+tour_by_hints(comets=2000)
+ask("beacons", "TOUCHDOWN")  # This draws the last win again.
+tour_by_beacons(comets=200)
+tour_of_sides(comets=50)
 
 ask("quit", "Goodbye")
 assert game.wait() == 0
-print(f"the slowest comet took {slowest * 1000:.0f} ms to make")
