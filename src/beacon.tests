@@ -1,6 +1,6 @@
 import ./orientation { Side }
 import ./puzzle { Number, Puzzle }
-import ./samples { shortest_ways }
+import ./samples { after_each_hop, shortest_ways }
 
 // A slow model of a beacon, which keeps all the shortest ways home from where it was lit.
 data Model { ways: List<Route>, goal: Lander, lit_at: Int, hop: Int }
@@ -40,10 +40,7 @@ fn check_beacons(flight: Flight, edit model: Model?) {
 
 fn check_every_flight(flight: Flight, take model: Model?) {
   check_beacons(flight, edit model)
-  for direction in Direction.all {
-    var next = copy flight
-    if next.hop(direction) { check_every_flight(next, copy model) }
-  }
+  for next in after_each_hop(flight) { check_every_flight(next, copy model) }
 }
 
 test "every flight on the first comets lights and reaches the model's beacons" {
@@ -78,11 +75,8 @@ fn follow_beacons(flight: Flight, fewest: Int) -> Int {
   }
 
   var ways = 0
-  for direction in Direction.all {
-    var next = copy flight
-    if next.hop(direction) and beacon.verdict(next) is none | some(:reached) {
-      ways += follow_beacons(next, fewest)
-    }
+  for next in after_each_hop(flight) {
+    if beacon.verdict(next) is none | some(:reached) { ways += follow_beacons(next, fewest) }
   }
 
   if beacon.lit_at == flight.landings.size { expect ways > 0 }

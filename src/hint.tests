@@ -1,8 +1,6 @@
 import ./comet { Direction }
 import ./puzzle { Puzzle }
-import ./samples { shortest_ways }
-
-type Level = Int where 1 <= it <= 12
+import ./samples { Level, after_each_hop, shortest_ways }
 
 test "following a hint wins, whatever was flown before" (level: Level, flown: List<Direction>) {
   var flight = Flight(Puzzle(level).course)
@@ -24,23 +22,12 @@ test "a player on a winning route is never sent back" {
   }
 }
 
-// The slow way: plays every route.
-fn can_win(flight: Flight) -> Bool {
-  flight.status() == :won or Direction.all.any(direction => {
-    var next = copy flight
-    next.hop(direction) and can_win(next)
-  })
-}
-
 // Checks the hint here, and after every way of going on. `undos` is how far back the last flight
 // that could still be won is, if this one can't.
 fn check_every_hint(flight: Flight, undos: Int) {
-  needed = if can_win(flight) { 0 } else { undos }
+  needed = if shortest_ways(flight).is_empty() { undos } else { 0 }
   expect for_flight(copy flight).undos == needed
-  for direction in Direction.all {
-    var next = copy flight
-    if next.hop(direction) { check_every_hint(next, needed + 1) }
-  }
+  for next in after_each_hop(flight) { check_every_hint(next, needed + 1) }
 }
 
 test "wherever the player gets to, a hint takes back no hop that could be kept" {
@@ -65,14 +52,11 @@ test "within two hops of a comet's route, a hint leads to any beacon that can be
   puzzle = Puzzle(each(1, 2, 3, 5, 7, 10, 19))
   var flight = Flight(puzzle.course)
   for onward in puzzle.route {
-    for first in Direction.all {
-      var strayed = copy flight
-      expect strayed.hop(first)
+    strays = after_each_hop(flight)
+    expect strays.size == 4
+    for strayed in strays {
       check_hint_with_beacons(strayed)
-      for second in Direction.all {
-        var further = copy strayed
-        if further.hop(second) { check_hint_with_beacons(further) }
-      }
+      for further in after_each_hop(strayed) { check_hint_with_beacons(further) }
     }
 
     check_hint_with_beacons(flight)

@@ -1,15 +1,14 @@
 import ./flight { Flight, Status }
 import ./globe
+import ./samples { after_each_hop }
 
 // How each possible flight stands after that many hops, or when it ended.
 fn outcomes(flight: Flight, hops: Int) -> List<(Status, Int)> {
   if hops == 0 or flight.status() != :tumbling { return [(flight.status(), flight.landings.size)] }
 
-  Direction.all.flat_map(direction => {
-    var next = copy flight
-    expect next.hop(direction)
-    outcomes(next, hops - 1)
-  })
+  nexts = after_each_hop(flight)
+  expect nexts.size == 4
+  nexts.flat_map(next => outcomes(next, hops - 1))
 }
 
 test "no route beats a comet's own, and sharp ground is a real danger" {

@@ -1,9 +1,13 @@
-// A course that's small enough to work out by hand, and a slow search, for several modules' tests.
+// What several modules' tests share: a course that's small enough to work out by hand, helpers that
+// make hops, and a slow search.
 import ./comet { Comet, Direction, Face, Spot }
 import ./flight { Bounces, Course, Flight, Terrain }
 import ./lander { Lander }
 import ./orientation { Orientation }
 import ./space { Point }
+
+// These comets have every difficulty that there is.
+pub type Level = Int where 1 <= it <= 12
 
 pub fn top(x: Int, y: Int) -> Face { Face { cube: Point { x, y, z: 0 }, up: :plus_z } }
 
@@ -25,14 +29,24 @@ pub fn flown(course: Course, route: [Direction]) -> Flight {
   flight
 }
 
+// Returns none if the flight is over.
+pub fn after_hop(flight: Flight, direction: Direction) -> Flight? {
+  var next = copy flight
+  if next.hop(direction) { next } else { none }
+}
+
+// The flight after each hop that it could make next.
+pub fn after_each_hop(flight: Flight) -> List<Flight> {
+  Direction.all.filter_map(direction => after_hop(flight, direction))
+}
+
 // Plays every way of going on, in the order north, east, south, west, and keeps the shortest wins.
 pub fn shortest_ways(flight: Flight) -> List<List<Direction>> {
   if flight.status() == :won { return [[]] }
 
   var ways = List<List<Direction>>()
   for direction in [Direction.north, :east, :south, :west] {
-    var next = copy flight
-    if not next.hop(direction) { continue }
+    next = after_hop(flight, direction) else continue
     for rest in shortest_ways(next) { ways.push([direction] + rest) }
   }
 

@@ -2,7 +2,7 @@ import ./canvas { green_places, lines_of }
 import ./comet { Comet }
 import ./flight { Course }
 import ./puzzle { Number, Puzzle }
-import ./samples { flown, slab, top }
+import ./samples { Level, after_each_hop, after_hop, flown, slab, top }
 
 test "the six sides are named where they point" {
   expect six_sides(Flight(slab(top(1, 4), [], [1]))).map(line => line.words().list().join(" ")) == [
@@ -30,8 +30,6 @@ test "the forecast warns of a crash, and announces a win" {
     == "  N  LEGS down on the sunny site - home!"
 }
 
-type Level = Int where 1 <= it <= 12
-
 test "the screen fits 80 columns and tells the truth" (level: Level, route: List<Direction>) {
   var flight = Flight(Puzzle(level).course)
   for direction in route { _ = flight.hop(direction) }
@@ -42,9 +40,7 @@ test "the screen fits 80 columns and tells the truth" (level: Level, route: List
   expect map.count("^") == flight.course.terrain.sharp.size
 
   for at, direction in Direction.all {
-    var after = copy flight
-    if not after.hop(direction) { continue }
-
+    after = after_hop(flight, direction) else continue
     side = side_name(after.lander().side_down())
     expect next_hop(flight)[1 + at].starts_with("  {letter(direction)}  {side} down")
   }
@@ -52,11 +48,6 @@ test "the screen fits 80 columns and tells the truth" (level: Level, route: List
 
 // The tests below read the panels as a player would, and compare them with hops that are really
 // made.
-
-fn after_hop(flight: Flight, direction: Direction) -> Flight? {
-  var next = copy flight
-  if next.hop(direction) { next } else { none }
-}
 
 fn mark_of(course: Course, face: Face, smooth: Str) -> Text {
   if course.terrain.sharp.has(face) { "^" } else if face == course.site { "*" } else { "{smooth}" }
@@ -274,9 +265,7 @@ fn check_panels(flight: Flight, lit: Beacon?) {
 
 fn check_every_screen(flight: Flight) {
   check_screen(flight)
-  for direction in Direction.all {
-    if after_hop(flight, direction) is some(next) { check_every_screen(next) }
-  }
+  for next in after_each_hop(flight) { check_every_screen(next) }
 }
 
 test "every screen of the first two comets is true, up to each crash, win and last bounce" {

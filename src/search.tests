@@ -2,19 +2,6 @@ import ./flight { Flight }
 import ./puzzle { Puzzle }
 import ./samples { shortest_ways, slab, top }
 
-// The slow way: plays every route, and returns the fewest hops that win.
-fn fewest_hops(flight: Flight) -> Int? {
-  if flight.status() == :won { return 0 }
-
-  var counts = List<Int>()
-  for direction in Direction.all {
-    var next = copy flight
-    if next.hop(direction) and fewest_hops(next) is some(count) { counts.push(count + 1) }
-  }
-
-  counts.min()
-}
-
 type Bounces = List<Bounce> where it.size <= 5
 
 test "the search agrees with playing every route" (site: u8, sharp: List<u8>, bounces: Bounces) {
@@ -26,7 +13,7 @@ test "the search agrees with playing every route" (site: u8, sharp: List<u8>, bo
   )
   found = soft_landings(course.terrain, course.start, course.bounces)
   route = found.get(course.site)
-  expect route?.size == fewest_hops(Flight(course))
+  expect route?.size == shortest_ways(Flight(course)).first()?.size
   if route is some(hops) { expect course.is_won_by(hops) }
 }
 
