@@ -30,22 +30,6 @@ test "the forecast warns of a crash, and announces a win" {
     == "  N  LEGS down on the sunny site - home!"
 }
 
-test "the screen fits 80 columns and tells the truth" (level: Level, route: List<Direction>) {
-  var flight = Flight(Puzzle(level).course)
-  for direction in route { _ = flight.hop(direction) }
-  expect lines_of(draw(flight)).all(line => line.size < 80)
-
-  map = lines_of(journey_map(flight, MapMarks(flight, none))).join("\n")
-  expect map.count("@") == 1 and map.contains("*")
-  expect map.count("^") == flight.course.terrain.sharp.size
-
-  for at, direction in Direction.all {
-    after = after_hop(flight, direction) else continue
-    side = side_name(after.lander().side_down())
-    expect next_hop(flight)[1 + at].starts_with("  {letter(direction)}  {side} down")
-  }
-}
-
 // The tests below read the panels as a player would, and compare them with hops that are really
 // made.
 
@@ -138,9 +122,9 @@ fn check_forecast(flight: Flight, lit: Beacon?) {
       :tumbling | :out_of_bounces => if lit?.verdict(after) == :reached { " - beacon!" } else { "" }
     }
 
-    side = after.lander().side_down().name
-    expect lines[1 + at].lower_ascii()
-      == "  {compass(direction).0}  {side} down on {ground}{ending}".lower_ascii()
+    side = side_name(after.lander().side_down())
+    expect side.lower_ascii() == after.lander().side_down().name
+    expect lines[1 + at] == "  {compass(direction).0}  {side} down on {ground}{ending}"
   }
 }
 
@@ -194,6 +178,11 @@ fn check_map(flight: Flight, marked: Face?) {
   map = journey_map(flight, MapMarks(flight, marked))
   expect lines_of(map) == lines_of(globe.draw(comet, face => unmarked(expected[face])))
   expect green_places(map) == places_of_b(lines_of(map))
+
+  // The same code drew both of those pictures, so count the marks too, in case it lost some.
+  text = lines_of(map).join("\n")
+  expect text.count("@") == 1 and text.contains("*")
+  expect text.count("^") == flight.course.terrain.sharp.size
 }
 
 // Reads a face's marks from the place where the screen's map has that face.
