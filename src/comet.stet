@@ -92,10 +92,14 @@ pub type Fold = flat | ledge | wall
 // Where two cubes touch along an edge alone, a ledge and a wall share that edge. The wall counts,
 // since the crack between the cubes has no width for the lander to get through.
 pub fn Comet.fold(self, spot: Spot, direction: Direction) -> Fold {
-  spec way = spot.heading(direction)
-  spec beside = Face { cube: spot.face.cube.moved(way), up: spot.face.up }
-  spec facing = Face { cube: spot.face.cube.moved(spot.face.up).moved(way), up: way.opposite() }
-  spec below = Face { cube: spot.face.cube, up: way }
+  spec heading = spot.heading(direction)
+  spec beside = Face { cube: spot.face.cube.moved(heading), up: spot.face.up }
+  spec facing = Face {
+    cube: spot.face.cube.moved(spot.face.up).moved(heading),
+    up: heading.opposite(),
+  }
+
+  spec below = Face { cube: spot.face.cube, up: heading }
   claim (result == :flat) == @is_exposed(beside)
   claim if @is_exposed(spot.face) { (result == :wall) == @is_exposed(facing) }
   claim if @is_exposed(spot.face) {

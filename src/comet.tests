@@ -12,7 +12,7 @@ expect stair().exposed_faces().size == 14
 
 test "going north follows the ground all the way around a stair" {
   start = Spot(face(0, 0, 0, :plus_z), :plus_y)
-  way: List<(Fold, Face)> = [
+  steps: List<(Fold, Face)> = [
     (:wall, face(0, 1, 1, :minus_y)),
     (:ledge, face(0, 1, 1, :plus_z)),
     (:ledge, face(0, 1, 1, :plus_y)),
@@ -23,7 +23,7 @@ test "going north follows the ground all the way around a stair" {
     (:ledge, face(0, 0, 0, :plus_z)),
   ]
   var spot = start
-  for (fold, next) in way {
+  for (fold, next) in steps {
     expect stair().fold(spot, :north) == fold
     spot = stair().step(spot, :north)
     expect spot.face == next
@@ -50,7 +50,7 @@ test "three steps around a corner come back with the compass turned" {
 test "where two cubes touch along an edge alone, the ground leads onto the other cube" {
   comet = Comet { cubes: Set.of([Point { x: 0, y: 0, z: 0 }, Point { x: 0, y: 1, z: 1 }]) }
   start = Spot(face(0, 0, 0, :plus_z), :plus_y)
-  way: List<(Fold, Face)> = [
+  steps: List<(Fold, Face)> = [
     (:wall, face(0, 1, 1, :minus_y)),
     (:ledge, face(0, 1, 1, :plus_z)),
     (:ledge, face(0, 1, 1, :plus_y)),
@@ -61,7 +61,7 @@ test "where two cubes touch along an edge alone, the ground leads onto the other
     (:ledge, face(0, 0, 0, :plus_z)),
   ]
   var spot = start
-  for (fold, next) in way {
+  for (fold, next) in steps {
     expect comet.fold(spot, :north) == fold
     spot = comet.step(spot, :north)
     expect spot.face == next

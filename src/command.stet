@@ -49,7 +49,9 @@ fn parse_count(word: Str) -> HopCount? {
 }
 
 fn parse_direction(word: Str) -> Direction? {
-  Direction.all.first_where(way => word == way.name or word == way.name.first_bytes(1))
+  Direction.all.first_where(
+    direction => word == direction.name or word == direction.name.first_bytes(1)
+  )
 }
 
 expect parse(" N east\ts  West ") == :hops([:north, :east, :south, :west])

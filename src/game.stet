@@ -7,17 +7,18 @@ import ./orientation { Side }
 import ./puzzle { Number, Puzzle }
 import ./search { Route, way_home }
 
-// `puzzle` keeps the comet's own start, and `flight` has the one that's being flown. `route` is a
-// shortest way to win from the flight's.
+// `puzzle` keeps the comet's own start, and `flight` has the one that's being flown.
+// `route_to_match` is a shortest win from the flight's start, while `puzzle.route` is one from the
+// comet's own.
 pub type Game {
   pub readonly puzzle: Puzzle,
   pub readonly flight: Flight,
-  pub readonly route: Route,
+  pub readonly route_to_match: Route,
   pub readonly has_beacons: Bool,
 }
   claim identical(@flight.course, @puzzle.course.with_side_down(@flight.course.start.side_down()))
   claim is_same_comet(@flight.course, @puzzle.course)
-  claim @flight.course.launch().is_shortest_win(@flight.course.site, @route)
+  claim @flight.course.launch().is_shortest_win(@flight.course.site, @route_to_match)
 
 // The courses differ in nothing but how the lander is turned.
 spec fn is_same_comet(a: Course, b: Course) -> Bool {
@@ -36,7 +37,7 @@ pub fn Game.new(number: Number, has_beacons: Bool = false) -> Game {
   claim result.has_beacons == has_beacons
 
   puzzle = Puzzle(number)
-  Game { flight: Flight(puzzle.course), route: puzzle.route, puzzle, has_beacons }
+  Game { flight: Flight(puzzle.course), route_to_match: puzzle.route, puzzle, has_beacons }
 }
 
 // What came of a command.
@@ -104,7 +105,7 @@ spec fn is_unwinnable(course: Course) -> Bool { course.launch().is_lost(course.s
 // Returns false, and changes nothing, if no route wins from that start.
 fn Game.start(edit self, side: Side) -> Bool {
   flight = Flight(@puzzle.course.with_side_down(side))
-  @route = way_home(flight) else return false
+  @route_to_match = way_home(flight) else return false
   @flight = flight
   true
 }

@@ -64,8 +64,8 @@ pub fn Lander.tipped_onto(self, side: Side) -> Lander {
   claim if side == @side_down() { result == self }
 
   // There's no twist: the top takes that side's place, or else north and south change places.
-  claim every way: Direction {
-    if side == @side_toward(way) { result.side_toward(way) == @side_up() }
+  claim every direction: Direction {
+    if side == @side_toward(direction) { result.side_toward(direction) == @side_up() }
   }
 
   claim if side == @side_up() { result.side_toward(:north) == @side_toward(:south) }
@@ -73,8 +73,8 @@ pub fn Lander.tipped_onto(self, side: Side) -> Lander {
   proof each_side_has_one_place(self, side)
   if side == @side_down() { return self }
 
-  match Direction.all.first_where(way => @side_toward(way) == side) {
-    some(way) => @tipped(way)
+  match Direction.all.first_where(direction => @side_toward(direction) == side) {
+    some(direction) => @tipped(direction)
     none => @tipped(:north).tipped(:north)  // That side is on top.
   }
 }
@@ -82,7 +82,7 @@ pub fn Lander.tipped_onto(self, side: Side) -> Lander {
 // A side is on the ground, on top or in just one direction.
 proof fn each_side_has_one_place(lander: Lander, side: Side) {
   claim (side == lander.side_down() or side == lander.side_up())
-    != Direction.all.any(way => side == lander.side_toward(way))
+    != Direction.all.any(direction => side == lander.side_toward(direction))
   claim every a: Direction, b: Direction {
     if lander.side_toward(a) == lander.side_toward(b) { a == b }
   }

@@ -25,17 +25,17 @@ pub fn all_orientations() -> List<Orientation> {
   all
 }
 
-pub fn Orientation.side_facing(self, way: Axis) -> Side {
-  claim (result == :legs) == (way == @legs)
-  claim (result == :camera) == (way == @camera)
-  claim (result == :antenna) == (way == @legs.opposite())
-  claim (result == :battery) == (way == @camera.opposite())
+pub fn Orientation.side_facing(self, axis: Axis) -> Side {
+  claim (result == :legs) == (axis == @legs)
+  claim (result == :camera) == (axis == @camera)
+  claim (result == :antenna) == (axis == @legs.opposite())
+  claim (result == :battery) == (axis == @camera.opposite())
 
-  if way == @legs { return :legs }
-  if way == @legs.opposite() { return :antenna }
-  if way == @camera { return :camera }
-  if way == @camera.opposite() { return :battery }
-  if way == @legs.cross(@camera) { :drill } else { :anchor }
+  if axis == @legs { return :legs }
+  if axis == @legs.opposite() { return :antenna }
+  if axis == @camera { return :camera }
+  if axis == @camera.opposite() { return :battery }
+  if axis == @legs.cross(@camera) { :drill } else { :anchor }
 }
 
 // Makes the quarter turn that carries `from` to `to`.
@@ -43,8 +43,8 @@ pub fn Orientation.turned(self, from: Axis, to: Axis) -> Orientation {
   proved require from.is_square_to(to)
 
   // The lander turns as one rigid body, so it never becomes its own mirror image.
-  claim every way: Axis {
-    result.side_facing(way.turned(from, to)) == @side_facing(way)
+  claim every axis: Axis {
+    result.side_facing(axis.turned(from, to)) == @side_facing(axis)
   }
 
   Orientation(@legs.turned(from, to), @camera.turned(from, to))

@@ -11,7 +11,7 @@ import ./space { Axis }
 
 pub type Number = Int where it >= 1
 
-// `route` is a shortest way to win.
+// `route` is a shortest way to win from the comet's own start.
 pub type Puzzle {
   pub readonly number: Number,
   pub readonly course: Course,
@@ -46,7 +46,9 @@ spec fn is_trapped(course: Course, trap: Trap, hops: Int) -> Bool {
         and launch.smoothed().wins(course.site, route)
         and not launch.wins(course.site, route)
     }
-    :spoils_a_first_hop => any way: Direction { is_crashed(launch.end_of([way]), course.terrain) }
+    :spoils_a_first_hop => any direction: Direction {
+      is_crashed(launch.end_of([direction]), course.terrain)
+    }
   }
 }
 
@@ -134,8 +136,9 @@ fn choose_site(
     has_trap = match difficulty.trap {
       :spoils_a_route =>
         not course.is_won_by(reckless.get(site) else panic("smooth ground blocks no route"))
-      :spoils_a_first_hop =>
-        Direction.all.any(way => terrain.breaks_camera(start.hop(comet, way, needed[0])))
+      :spoils_a_first_hop => Direction.all.any(
+        direction => terrain.breaks_camera(start.hop(comet, direction, needed[0]))
+      )
     }
 
     if has_trap {
@@ -146,9 +149,9 @@ fn choose_site(
           prove course.launch().smoothed().wins(site, reckless[site])
         } else {
           if Direction.all.first_where(
-            way => terrain.breaks_camera(start.hop(comet, way, needed[0]))
-          ) is some(way) {
-            prove is_crashed(course.launch().end_of([way]), terrain)
+            direction => terrain.breaks_camera(start.hop(comet, direction, needed[0]))
+          ) is some(direction) {
+            prove is_crashed(course.launch().end_of([direction]), terrain)
           }
         }
       }

@@ -75,9 +75,8 @@ fn centered(side: Side) -> Text {
 
 fn six_sides(flight: Flight) -> List<Text> {
   lander = flight.lander()
-  [north, east, south, west] = Direction.all.map(way => centered(lander.side_toward(way))) else {
-    panic("there are four directions")
-  }
+  sides = Direction.all.map(direction => centered(lander.side_toward(direction)))
+  [north, east, south, west] = sides else panic("there are four directions")
 
   [
     "THE LANDER from above, north up",

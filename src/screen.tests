@@ -137,7 +137,7 @@ fn check_six_sides(flight: Flight) {
 
   words = six_sides(flight).join(" ").replace("|", " ").lower_ascii()
   expect words.words().filter_map(word => Side.from_name(word))
-    == in_reading_order.map(way => lander.orientation.side_facing(way))
+    == in_reading_order.map(axis => lander.orientation.side_facing(axis))
 }
 
 // What NOTES.md says that a face shows, with what matters most first.

@@ -2,9 +2,14 @@ import ./flight { Flight }
 import ./puzzle { Puzzle }
 import ./samples { shortest_ways, slab, top }
 
-type Bounces = List<Bounce> where it.size <= 5
+// The test sorts these, since a course's bounces never grow longer.
+type UnsortedBounces = List<Bounce> where it.size <= 5
 
-test "the search agrees with playing every route" (site: u8, sharp: List<u8>, bounces: Bounces) {
+test "the search agrees with playing every route" (
+  site: u8,
+  sharp: List<u8>,
+  bounces: UnsortedBounces,
+) {
   faces = slab(top(0, 0), [], []).terrain.comet.exposed_faces().filter(face => face != top(1, 0))
   course = slab(
     faces[Int(site) % faces.size],

@@ -68,10 +68,10 @@ pub fn Axis.turned(self, from: Axis, to: Axis) -> Axis {
 
 pub data Point { x: Int, y: Int, z: Int }
 
-pub fn Point.moved(self, way: Axis) -> Point {
-  claim result.x - @x == way.x and result.y - @y == way.y and result.z - @z == way.z
+pub fn Point.moved(self, axis: Axis) -> Point {
+  claim result.x - @x == axis.x and result.y - @y == axis.y and result.z - @z == axis.z
 
-  Point { x: @x + way.x, y: @y + way.y, z: @z + way.z }
+  Point { x: @x + axis.x, y: @y + axis.y, z: @z + axis.z }
 }
 
 expect Axis.plus_x.cross(:plus_y) == :plus_z

@@ -103,7 +103,7 @@ fn title(game: Game) -> Text {
   side = game.flight.course.start.side_down()
   is_own_start = side == game.puzzle.course.start.side_down()
   choice = if is_own_start { "" } else { ", {side_name(side)} down" }
-  fewest = count_hops(game.route.size)
+  fewest = count_hops(game.route_to_match.size)
   "=== COMET {game.puzzle.number}{choice}: it can be done in {fewest} ".pad_end(76, '=')
 }
 
@@ -137,7 +137,7 @@ fn prompt(game: Game) -> Text {
   match flight.status() {
     :tumbling => "Which way? (n, e, s, w, undo, beacons, hint, help or quit)"
     :won => {
-      is_shortest = flight.landings.size == game.route.size
+      is_shortest = flight.landings.size == game.route_to_match.size
       praise = if is_shortest { "No route is shorter!" } else { "There's a shorter route, too." }
       "TOUCHDOWN! You're on your feet in the sunshine.\n{praise} Type next for another comet."
     }
