@@ -1,8 +1,10 @@
 // Makes the numbered comets. A number gives the same puzzle every time.
+part puzzle_proof
+
 import random
 import ./comet { Direction, Face, Spot }
 import ./flight { Bounces, Course, Terrain }
-import ./lander { Lander }
+import ./lander { Bounce, Lander }
 import ./orientation { all_orientations }
 import ./rules { Launch, is_crashed, spare_bounces_change_nothing }
 import ./search { Route, soft_landings }
@@ -112,55 +114,41 @@ fn choose_site(
       and is_trapped(course, difficulty.trap, route.size)
   }
 
-  comet = terrain.comet
   needed = difficulty.bounces[..difficulty.bounces.size - 1]
   safe = soft_landings(terrain, start, needed)
-  reckless = soft_landings(Terrain { comet, sharp: Set() }, start, needed)
+  reckless = soft_landings(Terrain { comet: terrain.comet, sharp: Set() }, start, needed)
   for site in sites {
     route = safe.get(site) else continue
     if route.size < needed.size or terrain.sharp.has(site) { continue }
 
     // allow(slow-guard): a comet has about 80 faces, and few sites get this far.
     course = Course { terrain, start, site, bounces: difficulty.bounces }
-    spec short = Launch { terrain, start, bounces: needed }
-    proof spare_bounces_change_nothing(short, course.launch())
-    prove not short.is_over(site, [])
-    prove short.wins(site, route)
-    prove course.launch().wins(site, route)
-    prove every other: Route {
-      if course.launch().wins(site, other) { route.size <= other.size }
-    } by {
-      prove if other.size <= needed.size { short.wins(site, other) }
-    }
-
-    has_trap = match difficulty.trap {
-      :spoils_a_route =>
-        not course.is_won_by(reckless.get(site) else panic("smooth ground blocks no route"))
-      :spoils_a_first_hop => Direction.all.any(
-        direction => terrain.breaks_camera(start.hop(comet, direction, needed[0]))
-      )
-    }
-
-    if has_trap {
-      prove is_trapped(course, difficulty.trap, route.size) by {
-        if difficulty.trap == :spoils_a_route {
-          spare_bounces_change_nothing(short.smoothed(), course.launch().smoothed())
-          prove short.smoothed().wins(site, reckless[site])
-          prove course.launch().smoothed().wins(site, reckless[site])
-        } else {
-          if Direction.all.first_where(
-            direction => terrain.breaks_camera(start.hop(comet, direction, needed[0]))
-          ) is some(direction) {
-            prove is_crashed(course.launch().end_of([direction]), terrain)
-          }
-        }
-      }
-
+    shortcut = reckless.get(site) else panic("smooth ground blocks no route")
+    if has_trap(course, difficulty.trap, shortcut) {
+      proof the_spare_bounce_spoils_nothing(course, needed, route, shortcut)
       return (course, route)
     }
   }
 
   none
+}
+
+// `shortcut` is a route that would win if the ground were all smooth.
+fn has_trap(course: Course, trap: Trap, shortcut: Route) -> Bool {
+  claim if result and course.launch().smoothed().wins(course.site, shortcut) {
+    is_trapped(course, trap, shortcut.size)
+  } by {
+    a_crash_on_the_first_hop_is_a_trap(course, shortcut.size)
+  }
+
+  match trap {
+    :spoils_a_route => not course.is_won_by(shortcut)
+    :spoils_a_first_hop => Direction.all.any(direction => first_hop_crashes(course, direction))
+  }
+}
+
+fn first_hop_crashes(course: Course, direction: Direction) -> Bool {
+  course.terrain.breaks_camera(course.start.hop(course.terrain.comet, direction, course.bounces[0]))
 }
 
 fn scatter_sharp_ground(edit rng: random.Rng, faces: [Face]) -> Set<Face> {
