@@ -20,11 +20,6 @@ proof fn the_spare_bounce_spoils_nothing(
 
   spare_bounces_change_nothing(short, course.launch())
   spare_bounces_change_nothing(short.smoothed(), course.launch().smoothed())
-  prove every other: Route {
-    if course.launch().wins(site, other) { route.size <= other.size }
-  } by {
-    prove if other.size <= needed.size { short.wins(site, other) }
-  }
 }
 
 proof fn a_crash_on_the_first_hop_is_a_trap(course: Course, hops: Int) {
